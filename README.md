@@ -1,0 +1,3 @@
+# winding
+
+Lays out a balanced three-phase motor winding from the slot count, poles, coil span and layers.

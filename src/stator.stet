@@ -1,0 +1,24 @@
+// The stripped core, with the coils that are asked for, and the electrical angle of each slot.
+//
+// Slots are numbered from 0 here, and from 1 in the report. An angle is a whole number of *steps*,
+// and an electrical turn has as many steps as the core has slots, so no angle is ever rounded.
+
+// The spec sets no limit. This one is the most items that a list can hold.
+pub type SlotCount = Int where 1 <= it <= 1 << 48, "has to be from 1 to 2^48"
+pub type PoleCount = Int where it >= 2 and it % 2 == 0, "has to be even, and at least 2"
+pub type Span = Int where it >= 1, "has to be at least 1"
+pub type LayerCount = Int where 1 <= it <= 2, "has to be 1 or 2"
+
+pub data Stator { slots: SlotCount, poles: PoleCount, span: Span, layers: LayerCount }
+  where span < slots
+
+// This is also the number of electrical turns in one trip around the core.
+pub fn Stator.pole_pairs(self) -> Int { @poles / 2 }
+
+// Returns the angle, in steps, between two slots that are `distance` apart. It's also the angle of
+// the slot that has that number.
+pub fn Stator.angle(self, distance: Size) -> Size {
+  claim result == distance * (@poles / 2) % @slots
+
+  Int(i128(distance) * @pole_pairs() % @slots)
+}

@@ -1,6 +1,10 @@
 // winding --slots N --poles N --span N --layers N
+//
+// Exits with 0 for a winding, 1 if there is none, 2 for a mistake in the command line, and 3 if
+// output was lost.
 import cli
 import io
+import ./conditions
 import ./report
 import ./stator { LayerCount, PoleCount, SlotCount, Span, Stator }
 
@@ -14,15 +18,24 @@ data Options {
 
 Options is cli.Cli
 
+// Returns the exit code, or 3 if the text couldn't be written.
+fn print(text: Str, exit_code: u8) -> u8 {
+  io.with_stdout(add => add(text)) catch e {
+    return io.report(3, "winding: the output is incomplete: {e}")
+  }
+
+  exit_code
+}
+
 fn main() -> u8 {
   Options { slots, poles, span, layers } = cli.read<Options>("winding") catch e {
     return cli.report(e)
   }
 
-  text = report.slot_table(Stator { slots, poles, span, layers })
-  io.with_stdout(add => add(text)) catch e {
-    return io.report(3, "winding: the output is incomplete: {e}")
+  stator = Stator { slots, poles, span, layers }
+  if conditions.refusal(stator) is some(refusal) {
+    return print(report.refused(stator, refusal), 1)
   }
 
-  0
+  print(report.slot_table(stator), 0)
 }

@@ -21,6 +21,9 @@ expect_text() {
 expect_exit 0 "$PROGRAM" --slots 12 --poles 10 --span 1 --layers 2
 expect_text out '5/12'
 
+expect_exit 1 "$PROGRAM" --slots 24 --poles 6 --span 4 --layers 2
+expect_text out '24 is not divisible by'
+
 expect_exit 2 "$PROGRAM" --slots 12 --poles 5 --span 1 --layers 2
 expect_text err 'has to be even'
 

@@ -1,0 +1,47 @@
+// The divisibility conditions that decide whether a balanced winding exists.
+import ./stator { Stator }
+
+pub type Refusal =
+  // The slots lie at slots / gcd(slots, pole pairs) different angles. Unless 3 divides that number,
+  // no set of coils is a third of a turn from another.
+  | no_third_turn
+  // In a single layer, each coil has two slots to itself.
+  | odd_slots
+  // Stepping around the core by the span visits slots / gcd(slots, span) slots before it returns.
+  // In a single layer, the coils have to pair those off.
+  | unpaired_slots
+  // Both sides of a coil lie at the same angle, so their voltages cancel.
+  | no_voltage
+
+spec fn has_third_turn(stator: Stator) -> Bool {
+  stator.slots % (3 * stator.slots.gcd(stator.poles / 2)) == 0
+}
+
+spec fn slots_pair_off(stator: Stator) -> Bool {
+  stator.slots % (2 * stator.slots.gcd(stator.span)) == 0
+}
+
+spec fn has_voltage(stator: Stator) -> Bool { stator.span * (stator.poles / 2) % stator.slots != 0 }
+
+// Returns the first condition that fails. Those that no change of span can mend come first.
+pub fn refusal(stator: Stator) -> Refusal? {
+  // The condition that's named really fails, and a request that meets them all isn't refused.
+  claim match result {
+    some(:no_third_turn) => not has_third_turn(stator)
+    some(:odd_slots) => stator.layers == 1 and stator.slots % 2 != 0
+    some(:unpaired_slots) => stator.layers == 1 and not slots_pair_off(stator)
+    some(:no_voltage) => not has_voltage(stator)
+    none => has_third_turn(stator)
+      and has_voltage(stator)
+      and (stator.layers == 2 or slots_pair_off(stator))
+  }
+
+  if stator.slots % (3 * stator.slots.gcd(stator.pole_pairs())) != 0 { return :no_third_turn }
+  if stator.layers == 1 {
+    if stator.slots % 2 != 0 { return :odd_slots }
+    if stator.slots % (2 * stator.slots.gcd(stator.span)) != 0 { return :unpaired_slots }
+  }
+
+  if stator.angle(stator.span) == 0 { return :no_voltage }
+  none
+}

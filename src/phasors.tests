@@ -1,0 +1,24 @@
+// A model of voltages for the tests, as arrows in the plane. It's in floating point, and uses none
+// of the program's arithmetic.
+import math { tau }
+import ./stator { Stator }
+
+pub data Phasor { x: F64 = 0.0, y: F64 = 0.0 }
+
+pub fn Phasor.plus(self, other: Phasor) -> Phasor { Phasor { x: @x + other.x, y: @y + other.y } }
+pub fn Phasor.minus(self, other: Phasor) -> Phasor { Phasor { x: @x - other.x, y: @y - other.y } }
+pub fn Phasor.length(self) -> F64 { (@x * @x + @y * @y).sqrt() }
+pub fn Phasor.is_zero(self) -> Bool { @length() < 1e-7 }
+
+pub fn Phasor.turned(self, turns: F64) -> Phasor {
+  (sin, cos) = ((tau * turns).sin(), (tau * turns).cos())
+  Phasor { x: @x * cos - @y * sin, y: @x * sin + @y * cos }
+}
+
+fn slot_voltage(stator: Stator, slot: Int) -> Phasor {
+  Phasor { x: 1.0 }.turned(F64(slot) * F64(stator.poles) / 2.0 / F64(stator.slots))
+}
+
+pub fn coil_voltage(stator: Stator, slot_in: Int, slot_out: Int) -> Phasor {
+  slot_voltage(stator, slot_in).minus(slot_voltage(stator, slot_out))
+}

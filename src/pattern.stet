@@ -1,0 +1,84 @@
+// Which slots the coils start in, and the section after which that repeats.
+import ./conditions
+import ./stator { Stator }
+
+type Starts =
+  // Two layers: a coil starts in the top of each slot.
+  | every_slot
+  // One layer: coils start in a block of slots, and end in the next block of the same width.
+  | slot_blocks(width: Int)
+  // One layer: the same, but the slots are taken in order of their place in a belt.
+  | belt_blocks(width: Int)
+
+pub type Pattern { pub readonly stator: Stator, starts: Starts }
+
+// A turn has six *belts*, one for each phase in each direction. A slot's angle falls at one of a
+// few evenly spaced places in its belt, and this is the spacing, in sixths of a step.
+fn place_spacing(stator: Stator) -> Int { stator.slots.gcd(6 * stator.angle(1)) }
+
+// This is the numerator of the familiar "slots per pole per phase".
+fn places_per_belt(stator: Stator) -> Int { stator.slots / place_spacing(stator) }
+
+fn place_in_belt(stator: Stator, slot: Size) -> Int {
+  6 * stator.angle(slot) % stator.slots / place_spacing(stator)
+}
+
+// In one layer, a span has to lead from each starting slot to one that isn't, so it has to be an
+// odd number of blocks. Many patterns do that, and this picks one with the highest voltage.
+fn single_layer_starts(stator: Stator) -> Starts {
+  places = places_per_belt(stator)
+  common = stator.span.gcd(places)
+
+  // If the coils need only half of a belt's places, use the ones that are closest together.
+  if places / common % 2 == 0 { return :belt_blocks(common) }
+
+  // Otherwise, every pattern uses all the places. These blocks are the widest that keep all of the
+  // core's symmetry, which lays a phase's coils side by side, as a winder expects.
+  twos = 1 << stator.span.trailing_zeros()
+  :slot_blocks(twos * (stator.span / twos).gcd(places))
+}
+
+pub fn Pattern.new(stator: Stator) -> Pattern {
+  require conditions.refusal(stator) is none
+
+  Pattern {
+    stator,
+    starts: if stator.layers == 2 { :every_slot } else { single_layer_starts(stator) },
+  }
+}
+
+pub fn Pattern.starts_coil(self, slot: Size) -> Bool {
+  match @starts {
+    :every_slot => true
+    :slot_blocks(width) => slot / width % 2 == 0
+    :belt_blocks(width) => place_in_belt(@stator, slot) / width % 2 == 0
+  }
+}
+
+// Moving a multiple of this many slots leads from a starting slot to another.
+fn Pattern.period(self) -> Int {
+  match @starts {
+    :every_slot => 1
+    :slot_blocks(width) => 2 * width
+    :belt_blocks(_) => places_per_belt(@stator)
+  }
+}
+
+// Returns how many times the winding repeats around the core. The angles repeat
+// gcd(slots, pole pairs) times, but one layer's starting slots may repeat less often.
+pub fn Pattern.section_count(self) -> Int {
+  @stator.slots.gcd(@stator.pole_pairs()).gcd(@stator.slots / @period())
+}
+
+pub fn Pattern.section_slots(self) -> Size { @stator.slots / @section_count() }
+
+// Returns how many slots lie between a coil and its twin in the next phase.
+pub fn Pattern.phase_shift(self) -> Size {
+  claim 3 * @stator.angle(result) == @stator.slots
+
+  for distance in 0..@section_slots() by @period() {
+    if 3 * @stator.angle(distance) == @stator.slots { return distance }
+  }
+
+  panic("a core that meets the conditions has slots that are a third of a turn apart")
+}

@@ -1,0 +1,62 @@
+import ./phasors { Phasor, coil_voltage }
+import ./samples { windable }
+import ./stator { Stator }
+
+// Writes each coil as its starting slot, counted from 1, with a minus sign if it's reversed.
+fn signed_starts(slots: Int, poles: Int, span: Int, layers: Int) -> List<Int> {
+  first_phase(Pattern(Stator { slots, poles, span, layers }))
+    .map(coil => if coil.direction is :forward { coil.start + 1 } else { -(coil.start + 1) })
+}
+
+expect signed_starts(36, 4, 7, 2) == [1, 2, 3, -10, -11, -12, 19, 20, 21, -28, -29, -30]
+expect signed_starts(36, 4, 9, 1) == [1, 2, 3, 19, 20, 21]
+expect signed_starts(24, 4, 5, 1) == [1, -7, 13, -19]
+expect signed_starts(12, 10, 1, 2) == [1, -2, -7, 8]
+expect signed_starts(9, 8, 1, 2) == [1, -2, 3]
+expect signed_starts(3, 2, 1, 2) == [1]
+
+fn voltages(stator: Stator) -> List<Phasor> {
+  first_phase(Pattern(stator)).map(coil => match coil.direction {
+    :forward => coil_voltage(stator, coil.start, coil.start + stator.span)
+    :reverse => coil_voltage(stator, coil.start + stator.span, coil.start)
+  })
+}
+
+// The phase's voltage, as a share of what it would be if all of its coil sides were in step.
+fn winding_factor(stator: Stator) -> F64 {
+  coils = voltages(stator)
+  var total = Phasor {}
+  for voltage in coils { total = total.plus(voltage) }
+  total.length() / F64(2 * coils.size)
+}
+
+table Textbook | slots: Int | poles: Int | span: Int | layers: Int | factor: Str {
+  full_pitch   | 36         | 4          | 9         | 2           | "0.960"
+  short_pitch  | 36         | 4          | 7         | 2           | "0.902"
+  five_sixths  | 24         | 4          | 5         | 2           | "0.933"
+  lap          | 48         | 4          | 12        | 1           | "0.958"
+  chain        | 24         | 4          | 5         | 1           | "0.966"
+  three_two    | 3          | 2          | 1         | 2           | "0.866"
+  nine_eight   | 9          | 8          | 1         | 2           | "0.945"
+  twelve_ten   | 12         | 10         | 1         | 2           | "0.933"
+  every_other  | 12         | 10         | 1         | 1           | "0.966"
+  fifteen      | 15         | 14         | 1         | 2           | "0.951"
+  twenty_four  | 24         | 22         | 1         | 2           | "0.949"
+}
+
+test "well-known windings have their usual winding factors" {
+  row = each(Textbook.all)
+  stator = Stator { slots: row.slots, poles: row.poles, span: row.span, layers: row.layers }
+  expect winding_factor(stator).to_fixed(3) == row.factor
+}
+
+test "a phase has a third of the coils, and none of them works against the first" {
+  for stator in windable(each(1..=16) * 3) {
+    coils = voltages(stator)
+    expect 6 * coils.size == stator.slots * stator.layers
+    expect not coils[0].is_zero()
+
+    // Two arrows of one length are less than 60 degrees apart if their difference is shorter.
+    expect coils.all(voltage => voltage.minus(coils[0]).length() < coils[0].length() - 1e-9)
+  }
+}

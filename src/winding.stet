@@ -1,0 +1,84 @@
+// A whole three-phase winding. Only this module can make one, so each one meets the claims below.
+import ./coil { Coil, exact_voltage_angle }
+import ./conditions
+import ./deal
+import ./pattern { Pattern }
+import ./stator { Stator }
+
+pub table Phase | letter: Str {
+  a             | "A"
+  b             | "B"
+  c             | "C"
+}
+
+// Each coil of `later` is a third of a turn after the coil that has its position in `earlier`.
+spec fn is_third_after(stator: Stator, later: [Coil], earlier: [Coil]) -> Bool {
+  later.size == earlier.size and every at, coil in earlier {
+    exact_voltage_angle(stator, later[at])
+      == (exact_voltage_angle(stator, coil) + 2 * stator.slots) % (6 * stator.slots)
+  }
+}
+
+spec fn sides_in(stator: Stator, coils: [Coil], slot: Int) -> Int {
+  coils.count(coil => coil.start == slot)
+    + coils.count(coil => (coil.start + stator.span) % stator.slots == slot)
+}
+
+// Each phase lists its coils in the order that they're connected in series.
+pub type Winding {
+  pub readonly stator: Stator,
+  pub readonly section_count: Int,
+  a: List<Coil>,
+  b: List<Coil>,
+  c: List<Coil>,
+}
+  // The phases have equal coil counts, and sit exactly a third of an electrical turn apart.
+  claim is_third_after(@stator, @b, @a) and is_third_after(@stator, @c, @b)
+
+  // Every slot holds exactly the requested number of coil sides.
+  claim every slot in 0..@stator.slots { sides_in(@stator, @a + @b + @c, slot) == @stator.layers }
+
+fn fills_every_slot(stator: Stator, coils: [Coil]) -> Bool {
+  claim if result {
+    every slot in 0..stator.slots { sides_in(stator, coils, slot) == stator.layers }
+  }
+
+  var sides = List.filled(stator.slots, 0)
+  for at, coil in coils {
+    invariant sides.size == stator.slots
+    invariant every slot in 0..stator.slots { sides[slot] == sides_in(stator, coils[..at], slot) }
+    sides[coil.start] += 1
+    sides[coil.end(stator)] += 1
+  }
+
+  sides.all(count => count == stator.layers)
+}
+
+fn next_phase(stator: Stator, coils: [Coil], shift: Size) -> List<Coil> {
+  proved require 3 * stator.angle(shift) == stator.slots
+  claim is_third_after(stator, result, coils)
+
+  coils.map(coil => coil.moved(stator, shift))
+}
+
+pub fn Winding.new(stator: Stator) -> Winding {
+  require conditions.refusal(stator) is none
+  claim result.stator == stator
+
+  pattern = Pattern(stator)
+  shift = pattern.phase_shift()
+  a = deal.first_phase(pattern)
+  b = next_phase(stator, a, shift)
+  c = next_phase(stator, b, shift)
+  if not fills_every_slot(stator, a + b + c) { panic("the three phases fill every slot") }
+
+  Winding { stator, section_count: pattern.section_count(), a, b, c }
+}
+
+pub fn Winding.coils(self, phase: Phase) -> [Coil] {
+  match phase {
+    :a => @a
+    :b => @b
+    :c => @c
+  }
+}

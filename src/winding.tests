@@ -1,0 +1,47 @@
+import ./phasors { Phasor, coil_voltage }
+import ./samples { windable }
+
+fn Winding.signed_starts(self, phase: Phase) -> List<Int> {
+  @coils(phase)
+    .map(coil => if coil.direction is :forward { coil.start + 1 } else { -(coil.start + 1) })
+}
+
+test "lays out the usual winding for 12 slots and 10 poles" {
+  winding = Winding(Stator { slots: 12, poles: 10, span: 1, layers: 2 })
+  expect winding.signed_starts(:a) == [1, -2, -7, 8]
+  expect winding.signed_starts(:b) == [9, -10, -3, 4]
+  expect winding.signed_starts(:c) == [5, -6, -11, 12]
+}
+
+test "the check of the slots rejects a missing coil, a spare one and a misplaced one" {
+  stator = Stator { slots: 6, poles: 2, span: 3, layers: 1 }
+  (starts, is_filled) = each(
+    (copy [0, 2, 4][..], true),
+    (copy [0, 2][..], false),
+    (copy [0, 1, 2, 4][..], false),
+    (copy [0, 2, 3][..], false),
+  )
+  expect fills_every_slot(stator, starts.map(start => Coil { start, direction: :forward }))
+    == is_filled
+}
+
+fn Winding.voltage(self, phase: Phase) -> Phasor {
+  var total = Phasor {}
+  for coil in @coils(phase) {
+    voltage = coil_voltage(@stator, coil.start, coil.start + @stator.span)
+    total = if coil.direction is :forward { total.plus(voltage) } else { total.minus(voltage) }
+  }
+
+  total
+}
+
+test "each request that isn't refused gets three equal voltages, a third of a turn apart" {
+  set_time_limit(120s)
+  for stator in windable(each(1..=32) * 3) {
+    winding = Winding(stator)
+    a = winding.voltage(:a)
+    expect not a.is_zero()
+    expect winding.voltage(:b).minus(a.turned(1.0 / 3.0)).is_zero()
+    expect winding.voltage(:c).minus(a.turned(2.0 / 3.0)).is_zero()
+  }
+}

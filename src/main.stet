@@ -7,6 +7,7 @@ import io
 import ./conditions
 import ./report
 import ./stator { LayerCount, PoleCount, SlotCount, Span, Stator }
+import ./winding { Winding }
 
 // Lays out a balanced three-phase winding, or says why there is none.
 data Options {
@@ -37,5 +38,5 @@ fn main() -> u8 {
     return print(report.refused(stator, refusal), 1)
   }
 
-  print(report.slot_table(stator), 0)
+  print(report.layout(Winding(stator)), 0)
 }

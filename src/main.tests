@@ -3,25 +3,82 @@ import server/scenarios { CommandResult, run_command, start_command }
 
 fn with_tool(scene: fn()) { scenarios.run(main, autostart: false, scene) }
 
-test "prints each slot's angle" with scenarios {
-  expected = """
-    Slots (angles are in electrical turns)
-    Slot  Angle
-       1      0
-       2    1/3
-       3    2/3
-
-    """
-  with_tool(() => {
-    expect run_command("--slots 3 --poles 2 --span 1 --layers 2")
-      == CommandResult { stdout: expected }
-  })
-}
-
 fn expect_output(arguments: Str, exit_code: u8, lines: Str) {
   with_tool(() => {
     expect run_command(arguments) == CommandResult { exit_code, stdout: "{lines}\n" }
   })
+}
+
+test "lays out two layers" with scenarios {
+  expect_output("--slots 12 --poles 10 --span 1 --layers 2", 0, """
+    Balanced three-phase winding: 12 slots, 10 poles, span 1, 2 layers
+    Coils: 12, with 4 in each phase
+    Span: slot 1 to slot 2, or 5/12 of an electrical turn (full pitch is 1/2)
+    Repeating section: 12 slots and 10 poles, 1 time around the core
+
+    Coils (current enters at the in slot, and leaves at the out slot)
+    Coil  In slot  Out slot  Direction
+    A1          1         2  forward
+    A2          3         2  reverse
+    A3          8         7  reverse
+    A4          8         9  forward
+    B1          9        10  forward
+    B2         11        10  reverse
+    B3          4         3  reverse
+    B4          4         5  forward
+    C1          5         6  forward
+    C2          7         6  reverse
+    C3         12        11  reverse
+    C4         12         1  forward
+
+    Slots (angles are in electrical turns)
+    Slot  Angle  Top     Bottom
+       1      0  A1 in   C4 out
+       2   5/12  A2 out  A1 out
+       3    5/6  B3 out  A2 in
+       4    1/4  B4 in   B3 in
+       5    2/3  C1 in   B4 out
+       6   1/12  C2 out  C1 out
+       7    1/2  A3 out  C2 in
+       8  11/12  A4 in   A3 in
+       9    1/3  B1 in   A4 out
+      10    3/4  B2 out  B1 out
+      11    1/6  C3 out  B2 in
+      12   7/12  C4 in   C3 in
+    """)
+}
+
+test "lays out one layer" with scenarios {
+  expect_output("--slots 12 --poles 4 --span 3 --layers 1", 0, """
+    Balanced three-phase winding: 12 slots, 4 poles, span 3, 1 layer
+    Coils: 6, with 2 in each phase
+    Span: slot 1 to slot 4, or 1/2 of an electrical turn (full pitch is 1/2)
+    Repeating section: 6 slots and 2 poles, 2 times around the core
+
+    Coils (current enters at the in slot, and leaves at the out slot)
+    Coil  In slot  Out slot  Direction
+    A1          1         4  forward
+    A2          7        10  forward
+    B1          3         6  forward
+    B2          9        12  forward
+    C1          5         8  forward
+    C2         11         2  forward
+
+    Slots (angles are in electrical turns)
+    Slot  Angle  Coil
+       1      0  A1 in
+       2    1/6  C2 out
+       3    1/3  B1 in
+       4    1/2  A1 out
+       5    2/3  C1 in
+       6    5/6  B1 out
+       7      0  A2 in
+       8    1/6  C1 out
+       9    1/3  B2 in
+      10    1/2  A2 out
+      11    2/3  C2 in
+      12    5/6  B2 out
+    """)
 }
 
 test "refuses a core whose phases can't be a third of a turn apart" with scenarios {

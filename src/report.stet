@@ -2,6 +2,7 @@
 import unicode
 import ./conditions { Refusal }
 import ./stator { Stator }
+import ./winding { Phase, Winding }
 
 // Writes a fraction in its lowest terms.
 fn fraction(numerator: Size, denominator: Size) -> Text {
@@ -15,15 +16,6 @@ fn fraction(numerator: Size, denominator: Size) -> Text {
 expect fraction(0, 12) == "0"
 expect fraction(5, 12) == "5/12"
 expect fraction(8, 12) == "2/3"
-
-pub fn slot_table(stator: Stator) -> Text {
-  var rows: List<List<Text>> = [["Slot", "Angle"]]
-  for slot in 0..stator.slots {
-    rows.push(["{slot + 1}", fraction(stator.angle(slot), stator.slots)])
-  }
-
-  "Slots (angles are in electrical turns)\n" + unicode.format_table(rows, [:right, :right])
-}
 
 fn heading(stator: Stator) -> Text {
   "{stator.slots.with_noun("slot", "slots")}, {stator.poles} poles, span {stator.span}, "
@@ -60,4 +52,65 @@ fn explanation(stator: Stator, refusal: Refusal) -> Text {
 
 pub fn refused(stator: Stator, refusal: Refusal) -> Text {
   "No balanced three-phase winding: {heading(stator)}\n{explanation(stator, refusal)}\n"
+}
+
+fn summary(winding: Winding) -> Text {
+  stator = winding.stator
+  coils = winding.coils(:a).size
+  pitch = fraction(stator.angle(stator.span), stator.slots)
+  count = winding.section_count
+  section = "{stator.slots / count} slots and {stator.poles / count} poles"
+  """
+    Balanced three-phase winding: {heading(stator)}
+    Coils: {3 * coils}, with {coils} in each phase
+    Span: slot 1 to slot {stator.span + 1}, or {pitch} of an electrical turn (full pitch is 1/2)
+    Repeating section: {section}, {count.with_noun("time", "times")} around the core
+
+    """
+}
+
+fn coil_name(phase: Phase, position: Int) -> Text { "{phase.letter}{position + 1}" }
+
+fn coil_table(winding: Winding) -> Text {
+  var rows: List<List<Text>> = [["Coil", "In slot", "Out slot", "Direction"]]
+  for phase in Phase.all {
+    for position, coil in winding.coils(phase) {
+      (start, end) = (coil.start + 1, coil.end(winding.stator) + 1)
+      (slot_in, slot_out) = match coil.direction {
+        :forward => (start, end)
+        :reverse => (end, start)
+      }
+
+      rows.push([coil_name(phase, position), "{slot_in}", "{slot_out}", coil.direction.name])
+    }
+  }
+
+  "Coils (current enters at the in slot, and leaves at the out slot)\n"
+    + unicode.format_table(rows, [:left, :right, :right, :left])
+}
+
+fn slot_table(winding: Winding) -> Text {
+  stator = winding.stator
+  var rows: List<List<Text>> = [["Slot", "Angle"]]
+  rows[0].append(if stator.layers == 1 { ["Coil"] } else { ["Top", "Bottom"] })
+  for slot in 0..stator.slots {
+    rows.push(["{slot + 1}", fraction(stator.angle(slot), stator.slots)])
+  }
+
+  // A coil starts in the top of one slot, and ends in the bottom of another.
+  for is_top in [true, false] {
+    for phase in Phase.all {
+      for position, coil in winding.coils(phase) {
+        slot = if is_top { coil.start } else { coil.end(stator) }
+        way = if is_top == (coil.direction is :forward) { "in" } else { "out" }
+        rows[slot + 1].push("{coil_name(phase, position)} {way}")
+      }
+    }
+  }
+
+  "Slots (angles are in electrical turns)\n" + unicode.format_table(rows, [:right, :right])
+}
+
+pub fn layout(winding: Winding) -> Text {
+  [summary(winding), coil_table(winding), slot_table(winding)].join("\n")
 }

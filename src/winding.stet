@@ -47,6 +47,7 @@ fn fills_every_slot(stator: Stator, coils: [Coil]) -> Bool {
   for at, coil in coils {
     invariant sides.size == stator.slots
     invariant every slot in 0..stator.slots { sides[slot] == sides_in(stator, coils[..at], slot) }
+
     sides[coil.start] += 1
     sides[coil.end(stator)] += 1
   }

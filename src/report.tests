@@ -1,0 +1,79 @@
+// These tests read the printed report back, as a technician would, and check the rules on that.
+import ./phasors { Phasor, coil_voltage }
+import ./samples { windable }
+
+data PrintedCoil { name: Text, slot_in: Int, slot_out: Int, direction: Text }
+
+fn number(word: Str) -> Int { word.to_int() else panic("expected a number") }
+
+// Returns the lines that follow the title of one of the report's paragraphs.
+fn paragraph(report: Str, title: Str) -> List<Text> {
+  found = report.split_text("\n\n").first_where(text => text.starts_with(title))
+    else panic("a paragraph is missing")
+  found.lines()[1..].map(line => "{line}")
+}
+
+fn printed_coils(report: Str) -> List<PrintedCoil> {
+  paragraph(report, "Coils")[1..].map(line => {
+    [name, slot_in, slot_out, direction] = line.words().list() else panic("expected four columns")
+    PrintedCoil { name, slot_in: number(slot_in), slot_out: number(slot_out), direction }
+  })
+}
+
+fn series_voltage(stator: Stator, coils: [PrintedCoil]) -> Phasor {
+  var total = Phasor {}
+  for coil in coils {
+    total = total.plus(coil_voltage(stator, coil.slot_in, coil.slot_out))
+  }
+
+  total
+}
+
+fn expect_balanced(stator: Stator, coils: [PrintedCoil]) {
+  first = series_voltage(stator, coils.filter(coil => coil.name.starts_with("A")))
+  expect not first.is_zero()
+  for thirds, letter in ["A", "B", "C"] {
+    phase = coils.filter(coil => coil.name.starts_with(letter))
+    expect 3 * phase.size == coils.size
+    expect series_voltage(stator, phase).minus(first.turned(F64(thirds) / 3.0)).is_zero()
+  }
+}
+
+// Checks each coil's span, and that the slot table shows its sides where the coil table puts them.
+fn expect_slots_filled(stator: Stator, coils: [PrintedCoil], slot_rows: [Text]) {
+  expect slot_rows.size == stator.slots and 2 * coils.size == stator.slots * stator.layers
+  expect Set.of(coils.map(coil => coil.name)).size == coils.size
+
+  sides = slot_rows.map(row => row.words().list()[2..].chunks(2).map(side => side.join(" ")))
+  expect sides.all(in_slot => in_slot.size == stator.layers)
+  for coil in coils {
+    entry = (coil.slot_in, "{coil.name} in")
+    exit = (coil.slot_out, "{coil.name} out")
+    (top, bottom) = if coil.direction == "forward" { (entry, exit) } else { (exit, entry) }
+    expect (bottom.0 - top.0).floor_mod(stator.slots) == stator.span
+    expect sides[top.0 - 1].first() == top.1 and sides[bottom.0 - 1].last() == bottom.1
+  }
+}
+
+fn expect_exact_angles(stator: Stator, slot_rows: [Text]) {
+  for slot, row in slot_rows {
+    [label, angle, ..] = row.words().list() else panic("expected a slot and its angle")
+    (above, below) = angle.cut('/')
+    (numerator, denominator) = (number(above), number(below else "1"))
+    expect number(label) == slot + 1
+    expect numerator.gcd(denominator) == 1
+    expect numerator * stator.slots == slot * stator.poles / 2 % stator.slots * denominator
+  }
+}
+
+test "what's printed keeps the rules, for every request of up to 48 slots" {
+  set_time_limit(120s)
+  for stator in windable(each(1..=16) * 3) {
+    report = layout(Winding(stator))
+    coils = printed_coils(report)
+    slots = paragraph(report, "Slots")
+    expect_balanced(stator, coils)
+    expect_slots_filled(stator, coils, slots[1..])
+    expect_exact_angles(stator, slots[1..])
+  }
+}

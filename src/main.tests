@@ -31,6 +31,15 @@ test "lays out two layers" with scenarios {
     C3         12        11  reverse
     C4         12         1  forward
 
+    Parallel groups (a group's coils are in series, each one's out to the next one's in)
+    Paths  Groups
+        1  A1-A4
+        1  B1-B4
+        1  C1-C4
+        2  A1-A2 | A3-A4
+        2  B1-B2 | B3-B4
+        2  C1-C2 | C3-C4
+
     Slots (angles are in electrical turns)
     Slot  Angle  Top     Bottom
        1      0  A1 in   C4 out
@@ -63,6 +72,15 @@ test "lays out one layer" with scenarios {
     B2          9        12  forward
     C1          5         8  forward
     C2         11         2  forward
+
+    Parallel groups (a group's coils are in series, each one's out to the next one's in)
+    Paths  Groups
+        1  A1-A2
+        1  B1-B2
+        1  C1-C2
+        2  A1 | A2
+        2  B1 | B2
+        2  C1 | C2
 
     Slots (angles are in electrical turns)
     Slot  Angle  Coil

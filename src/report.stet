@@ -1,6 +1,7 @@
 // The text that the technician reads. Slots are numbered from 1 here.
 import unicode
 import ./conditions { Refusal }
+import ./parallel { Split }
 import ./stator { Stator }
 import ./winding { Phase, Winding }
 
@@ -111,6 +112,26 @@ fn slot_table(winding: Winding) -> Text {
   "Slots (angles are in electrical turns)\n" + unicode.format_table(rows, [:right, :right])
 }
 
+fn group_names(phase: Phase, split: Split) -> List<Text> {
+  List.filled_by(split.groups, group => {
+    first = coil_name(phase, group * split.coils_per_group)
+    last = coil_name(phase, (group + 1) * split.coils_per_group - 1)
+    if split.coils_per_group == 1 { first } else { "{first}-{last}" }
+  })
+}
+
+fn parallel_table(winding: Winding) -> Text {
+  var rows: List<List<Text>> = [["Paths", "Groups"]]
+  for split in parallel.splits(winding) {
+    for phase in Phase.all {
+      rows.push(["{split.groups}", group_names(phase, split).join(" | ")])
+    }
+  }
+
+  "Parallel groups (a group's coils are in series, each one's out to the next one's in)\n"
+    + unicode.format_table(rows, [:right, :left])
+}
+
 pub fn layout(winding: Winding) -> Text {
-  [summary(winding), coil_table(winding), slot_table(winding)].join("\n")
+  [summary(winding), coil_table(winding), parallel_table(winding), slot_table(winding)].join("\n")
 }

@@ -66,6 +66,50 @@ fn expect_exact_angles(stator: Stator, slot_rows: [Text]) {
   }
 }
 
+// Returns the coils of a group such as "A4-A6" or "A4".
+fn group_coils(coils: [PrintedCoil], group: Str) -> List<PrintedCoil> {
+  (first, last) = group.cut('-')
+  start = coils.find_where(coil => coil.name == first) else panic("no such coil")
+  end = coils.find_where(coil => coil.name == (last else first)) else panic("no such coil")
+  copy coils[start..end + 1]
+}
+
+// Stands for the inductance between two circuits. How strongly two coil sides are linked depends
+// on the distance between their slots, in a way that's arbitrary here.
+fn linkage(stator: Stator, these: [PrintedCoil], those: [PrintedCoil]) -> Int {
+  these.sum(one => those.sum(other => {
+    side_linkage(stator, one.slot_in, other.slot_in)
+      + side_linkage(stator, one.slot_out, other.slot_out)
+      - side_linkage(stator, one.slot_in, other.slot_out)
+      - side_linkage(stator, one.slot_out, other.slot_in)
+  }))
+}
+
+fn side_linkage(stator: Stator, one: Int, other: Int) -> Int {
+  apart = (one - other).abs()
+  1_000_000 / (1 + min(apart, stator.slots - apart))
+}
+
+// No current circulates if the groups have one size, one voltage and one link to each phase.
+fn expect_no_circulation(stator: Stator, coils: [PrintedCoil], parallel_rows: [Text]) {
+  phases = ["A", "B", "C"].map(letter => coils.filter(coil => coil.name.starts_with(letter)))
+  expect parallel_rows.size >= 3 and parallel_rows.size % 3 == 0
+  for at, row in parallel_rows {
+    words = row.words().filter(word => word != "|")
+    groups = words[1..].map(group => group_coils(coils, group))
+    expect groups.size == number(words[0])
+    expect groups.flat_map(group => group) == phases[at % 3]
+
+    voltage = series_voltage(stator, groups[0])
+    links = phases.map(phase => linkage(stator, groups[0], phase))
+    for group in groups[1..] {
+      expect group.size == groups[0].size
+      expect series_voltage(stator, group).minus(voltage).is_zero()
+      expect phases.map(phase => linkage(stator, group, phase)) == links
+    }
+  }
+}
+
 test "what's printed keeps the rules, for every request of up to 48 slots" {
   set_time_limit(120s)
   for stator in windable(each(1..=16) * 3) {
@@ -75,5 +119,6 @@ test "what's printed keeps the rules, for every request of up to 48 slots" {
     expect_balanced(stator, coils)
     expect_slots_filled(stator, coils, slots[1..])
     expect_exact_angles(stator, slots[1..])
+    expect_no_circulation(stator, coils, paragraph(report, "Parallel")[1..])
   }
 }

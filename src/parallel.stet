@@ -1,0 +1,66 @@
+// The ways to split each phase into groups that can be connected in parallel.
+import ./coil { Coil, exact_voltage_angle }
+import ./stator { Stator }
+import ./winding { Phase, Winding }
+
+// A phase's coils are cut, in order, into `groups` runs of `coils_per_group`.
+pub data Split { groups: Int, coils_per_group: Int } where groups >= 1
+
+// The groups use all the coils, and each is the first group moved around the core by an equal
+// share of it, with the same voltage in each coil. Equal voltages aren't enough: a group that
+// lay differently would have another inductance, and wouldn't take its share of the load.
+spec fn are_identical(stator: Stator, coils: [Coil], split: Split) -> Bool {
+  split.groups * split.coils_per_group == coils.size
+    and stator.slots % split.groups == 0
+    and every at, coil in coils {
+      twin = coils[at % split.coils_per_group]
+      distance = at / split.coils_per_group * (stator.slots / split.groups)
+      coil.start == (twin.start + distance) % stator.slots
+        and exact_voltage_angle(stator, coil) == exact_voltage_angle(stator, twin)
+    }
+}
+
+fn can_split(stator: Stator, coils: [Coil], split: Split) -> Bool {
+  claim result == are_identical(stator, coils, split)
+
+  if split.groups * split.coils_per_group != coils.size { return false }
+  if stator.slots % split.groups != 0 { return false }
+  for at, coil in coils {
+    group = at / split.coils_per_group
+    twin = coils[at % split.coils_per_group]
+    if coil.start != twin.moved(stator, group * (stator.slots / split.groups)).start {
+      return false
+    }
+
+    if coil.voltage_angle(stator) != twin.voltage_angle(stator) { return false }
+  }
+
+  true
+}
+
+spec fn is_safe(winding: Winding, split: Split) -> Bool {
+  every phase in Phase.all { are_identical(winding.stator, winding.coils(phase), split) }
+}
+
+// Returns the splits from the fewest groups to the most. The first has all the coils in series.
+pub fn splits(winding: Winding) -> List<Split> {
+  // Only electrically identical groups are offered in parallel.
+  claim every split in result { is_safe(winding, split) }
+
+  // No such split is left out.
+  claim every groups in 1..=winding.coils(:a).size {
+    split = Split { groups, coils_per_group: winding.coils(:a).size / groups }
+    if is_safe(winding, split) { result.has(split) }
+  }
+
+  coil_count = winding.coils(:a).size
+  var found = List<Split>()
+  for groups in 1..=coil_count {
+    split = Split { groups, coils_per_group: coil_count / groups }
+    if Phase.all.all(phase => can_split(winding.stator, winding.coils(phase), split)) {
+      found.push(split)
+    }
+  }
+
+  found
+}

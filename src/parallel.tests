@@ -1,0 +1,26 @@
+import ./samples { windable }
+
+fn group_counts(slots: Int, poles: Int, span: Int, layers: Int) -> List<Int> {
+  splits(Winding(Stator { slots, poles, span, layers })).map(split => split.groups)
+}
+
+expect group_counts(36, 4, 7, 2) == [1, 2, 4]
+expect group_counts(36, 6, 5, 2) == [1, 2, 3, 6]
+expect group_counts(12, 10, 1, 2) == [1, 2]
+expect group_counts(36, 4, 9, 1) == [1, 2]
+expect group_counts(24, 4, 5, 1) == [1, 2, 4]
+
+// Three coils divide by three, but their voltages are 20 degrees apart.
+expect group_counts(9, 8, 1, 2) == [1]
+
+// All four coils of a phase have one voltage, but they aren't evenly spaced around the core.
+expect group_counts(24, 8, 2, 1) == [1, 2]
+
+test "two layers split by the textbook rule" {
+  for stator in windable(each(1..=16) * 3).filter(stator => stator.layers == 2) {
+    sections = stator.slots.gcd(stator.poles / 2)
+    most = if stator.slots / sections % 2 == 0 { 2 * sections } else { sections }
+    divisors = List.filled_by(most, below => below + 1).filter(count => most % count == 0)
+    expect splits(Winding(stator)).map(split => split.groups) == divisors
+  }
+}

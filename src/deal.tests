@@ -1,3 +1,4 @@
+import math { tau }
 import ./phasors { Phasor, coil_voltage }
 import ./samples { windable }
 import ./stator { Stator }
@@ -58,5 +59,39 @@ test "a phase has a third of the coils, and none of them works against the first
 
     // Two arrows of one length are less than 60 degrees apart if their difference is shorter.
     expect coils.all(voltage => voltage.minus(coils[0]).length() < coils[0].length() - 1e-9)
+  }
+}
+
+// Returns the most that a coil can add to a phase, if phase A's voltage is at `axis` turns, and the
+// coil may join any phase in either direction. The coil's own voltage counts as 1.
+fn best_share(stator: Stator, start: Int, axis: F64) -> F64 {
+  belts = 6.0 * (F64(start * stator.poles) / F64(2 * stator.slots) - axis)
+  (tau * (belts - belts.round()) / 6.0).cos()
+}
+
+// Stepping by the span divides the slots into rings, and each ring can be paired off in two ways.
+fn best_single_layer_total(stator: Stator, axis: F64) -> F64 {
+  rings = stator.slots.gcd(stator.span)
+  var total = 0.0
+  for ring in 0..rings {
+    var ways = [0.0, 0.0]
+    for step in 0..stator.slots / rings {
+      ways[step % 2] += best_share(stator, ring + step * stator.span, axis)
+    }
+
+    total += max(ways[0], ways[1])
+  }
+
+  total
+}
+
+test "no other way to wind one layer has a higher voltage" {
+  set_time_limit(120s)
+  slots = each(1..=8) * 6
+  for stator in windable(slots).filter(stator => stator.layers == 1) {
+    ours = winding_factor(stator) * F64(slots) / voltages(stator)[0].length()
+    for axis in 0..2 * slots {
+      expect best_single_layer_total(stator, F64(axis) / F64(12 * slots)) < ours + 1e-9
+    }
   }
 }

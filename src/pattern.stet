@@ -70,7 +70,12 @@ pub fn Pattern.section_count(self) -> Int {
   @stator.slots.gcd(@stator.pole_pairs()).gcd(@stator.slots / @period())
 }
 
-pub fn Pattern.section_slots(self) -> Size { @stator.slots / @section_count() }
+pub fn Pattern.section_slots(self) -> Size {
+  // A section is a whole number of electrical turns.
+  claim result * (@stator.poles / 2) % @stator.slots == 0
+
+  @stator.slots / @section_count()
+}
 
 // Returns how many slots lie between a coil and its twin in the next phase.
 pub fn Pattern.phase_shift(self) -> Size {

@@ -1,5 +1,5 @@
 // A whole three-phase winding. Only this module can make one, so each one meets the claims below.
-import ./coil { Coil, exact_voltage_angle }
+import ./coil { Coil, exact_voltage_angle, is_near_zero }
 import ./conditions
 import ./deal
 import ./pattern { Pattern }
@@ -34,6 +34,11 @@ pub type Winding {
 }
   // The phases have equal coil counts, and sit exactly a third of an electrical turn apart.
   claim is_third_after(@stator, @b, @a) and is_third_after(@stator, @c, @b)
+
+  // A phase's voltage can't cancel: it has coils, they all pull the same way, and a coil's two
+  // sides are never at one angle.
+  claim @a.size > 0 and every coil in @a { is_near_zero(@stator, coil) }
+  claim @stator.span * (@stator.poles / 2) % @stator.slots != 0
 
   // Every slot holds exactly the requested number of coil sides.
   claim every slot in 0..@stator.slots { sides_in(@stator, @a + @b + @c, slot) == @stator.layers }

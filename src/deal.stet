@@ -80,8 +80,6 @@ pub fn first_phase(pattern: Pattern) -> List<Coil> {
     invariant every done in coils { is_near_zero(stator, done) }
 
     for coil in belt {
-      invariant every done in coils { is_near_zero(stator, done) }
-
       proof sections_are_in_step(stator, coil, section, section_slots)
       coils.push(relative_to(stator, coil.moved(stator, section * section_slots), lead))
     }

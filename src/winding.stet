@@ -50,7 +50,6 @@ fn fills_every_slot(stator: Stator, coils: [Coil]) -> Bool {
 
   var sides = List.filled(stator.slots, 0)
   for at, coil in coils {
-    invariant sides.size == stator.slots
     invariant every slot in 0..stator.slots { sides[slot] == sides_in(stator, coils[..at], slot) }
 
     sides[coil.start] += 1

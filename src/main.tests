@@ -14,7 +14,7 @@ test "lays out two layers" with scenarios {
     Balanced three-phase winding: 12 slots, 10 poles, span 1, 2 layers
     Coils: 12, with 4 in each phase
     Span: slot 1 to slot 2, or 5/12 of an electrical turn (full pitch is 1/2)
-    Repeating section: 12 slots and 10 poles, 1 time around the core
+    Repeating section: 12 slots and 10 poles, once around the core
 
     Coils (current enters at the in slot, and leaves at the out slot)
     Coil  In slot  Out slot  Direction

@@ -19,7 +19,7 @@ expect fraction(5, 12) == "5/12"
 expect fraction(8, 12) == "2/3"
 
 fn heading(stator: Stator) -> Text {
-  "{stator.slots.with_noun("slot", "slots")}, {stator.poles} poles, span {stator.span}, "
+  "{stator.slots} slots, {stator.poles} poles, span {stator.span}, "
     + stator.layers.with_noun("layer", "layers")
 }
 
@@ -61,11 +61,12 @@ fn summary(winding: Winding) -> Text {
   pitch = fraction(stator.angle(stator.span), stator.slots)
   count = winding.section_count
   section = "{stator.slots / count} slots and {stator.poles / count} poles"
+  repeats = if count == 1 { "once" } else { "{count} times" }
   """
     Balanced three-phase winding: {heading(stator)}
     Coils: {3 * coils}, with {coils} in each phase
     Span: slot 1 to slot {stator.span + 1}, or {pitch} of an electrical turn (full pitch is 1/2)
-    Repeating section: {section}, {count.with_noun("time", "times")} around the core
+    Repeating section: {section}, {repeats} around the core
 
     """
 }

@@ -1,5 +1,6 @@
 import ./phasors { Phasor, coil_voltage }
 import ./samples { windable }
+import ./stator { LayerCount }
 
 fn Winding.signed_starts(self, phase: Phase) -> List<Int> {
   @coils(phase)
@@ -35,13 +36,21 @@ fn Winding.voltage(self, phase: Phase) -> Phasor {
   total
 }
 
+fn expect_balanced(stator: Stator) {
+  winding = Winding(stator)
+  a = winding.voltage(:a)
+  expect not a.is_zero()
+  expect winding.voltage(:b).minus(a.turned(1.0 / 3.0)).is_zero()
+  expect winding.voltage(:c).minus(a.turned(2.0 / 3.0)).is_zero()
+}
+
 test "each request that isn't refused gets three equal voltages, a third of a turn apart" {
   set_time_limit(120s)
-  for stator in windable(each(1..=32) * 3) {
-    winding = Winding(stator)
-    a = winding.voltage(:a)
-    expect not a.is_zero()
-    expect winding.voltage(:b).minus(a.turned(1.0 / 3.0)).is_zero()
-    expect winding.voltage(:c).minus(a.turned(2.0 / 3.0)).is_zero()
-  }
+  for stator in windable(each(1..=32) * 3) { expect_balanced(stator) }
+}
+
+test "so do larger cores" (size: u8, pairs: u8, reach: u16, layers: LayerCount) {
+  slots = 6 * (Int(size) + 1)
+  stator = Stator { slots, poles: 2 * (Int(pairs) + 1), span: 1 + Int(reach) % (slots - 1), layers }
+  if conditions.refusal(stator) is none { expect_balanced(stator) }
 }

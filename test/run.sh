@@ -29,3 +29,23 @@ expect_text err 'has to be even'
 
 expect_exit 0 "$PROGRAM" --help
 expect_text out usage
+
+# Far more slots than any motor has. The coil table has to use each slot once for each layer.
+for layers in 1 2; do
+  expect_exit 0 "$PROGRAM" --slots 360000 --poles 28 --span 12001 --layers "$layers"
+  filled=$(awk -v layers="$layers" '
+    $4 == "forward" || $4 == "reverse" { sides[$2]++; sides[$3]++ }
+    END { for (slot = 1; slot <= 360000; slot++) filled += sides[slot] == layers; print filled }
+  ' out)
+  [ "$filled" = 360000 ] || { echo "only $filled slots hold $layers coil sides"; exit 1; }
+done
+
+# The largest pole count doesn't overflow, and nor do the largest counts that are refused.
+expect_exit 0 "$PROGRAM" --slots 9 --poles 9223372036854775804 --span 1 --layers 2
+expect_exit 1 "$PROGRAM" --slots 281474976710656 --poles 9223372036854775806 \
+  --span 281474976710655 --layers 1
+
+if [ -w /dev/full ]; then
+  expect_exit 3 sh -c '"$PROGRAM" --slots 12 --poles 10 --span 1 --layers 2 > /dev/full'
+  expect_text err 'the output is incomplete'
+fi

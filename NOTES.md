@@ -17,3 +17,21 @@
    really fails.
 5. The coils of a phase never work against each other, so a phase always has a voltage.
 6. A slot's angle is exact, and never rounded.
+
+## Other rules
+- A winding exists when all of these hold. A refusal names the first that fails, on standard output.
+  1. 3 x gcd(slots, pole pairs) divides the slots.
+  2. For one layer, 2 divides the slots, and so does 2 x gcd(slots, span).
+  3. The slots don't divide span x pole pairs.
+- An odd pole count, or a span that isn't less than the slots, is a mistake in the command line.
+- Coil A1 is always a forward coil that starts in slot 1. A forward coil's current goes in at its
+  starting slot, and comes out one span further on. Angles grow with the slot number.
+- With two layers, a coil starts in the top of a slot and ends in the bottom of another.
+- A phase's coils are numbered in order around the core, and a parallel group is a run of them.
+- "Electrically identical" means more than equal voltages. The groups also have to lie alike around
+  the core, so that their inductances match. So one layer with 24 slots, 8 poles and a span of 2 is
+  offered 2 paths and not 4.
+- The repeating section is the shortest that repeats with the same directions. With one layer, it may
+  be longer than slots / gcd(slots, pole pairs).
+- The only limit on slots is 2^48, the most that a list holds. Time and memory grow with the slot
+  count, and a million slots take a few seconds and about 300 MB.

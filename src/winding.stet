@@ -24,7 +24,7 @@ spec fn sides_in(stator: Stator, coils: [Coil], slot: Int) -> Int {
     + coils.count(coil => (coil.start + stator.span) % stator.slots == slot)
 }
 
-// Each phase lists its coils in the order that they're connected in series.
+// The claims are about `coils` and not the private lists, since that's what other modules read.
 pub type Winding {
   pub readonly stator: Stator,
   pub readonly section_count: Int,
@@ -33,15 +33,18 @@ pub type Winding {
   c: List<Coil>,
 }
   // The phases have equal coil counts, and sit exactly a third of an electrical turn apart.
-  claim is_third_after(@stator, @b, @a) and is_third_after(@stator, @c, @b)
+  claim is_third_after(@stator, @coils(:b), @coils(:a))
+  claim is_third_after(@stator, @coils(:c), @coils(:b))
 
   // A phase's voltage can't cancel: it has coils, they all pull the same way, and a coil's two
   // sides are never at one angle.
-  claim @a.size > 0 and every coil in @a { is_near_zero(@stator, coil) }
+  claim @coils(:a).size > 0 and every coil in @coils(:a) { is_near_zero(@stator, coil) }
   claim @stator.span * (@stator.poles / 2) % @stator.slots != 0
 
   // Every slot holds exactly the requested number of coil sides.
-  claim every slot in 0..@stator.slots { sides_in(@stator, @a + @b + @c, slot) == @stator.layers }
+  claim every slot in 0..@stator.slots {
+    sides_in(@stator, @coils(:a) + @coils(:b) + @coils(:c), slot) == @stator.layers
+  }
 
 fn fills_every_slot(stator: Stator, coils: [Coil]) -> Bool {
   claim if result {
@@ -80,6 +83,7 @@ pub fn Winding.new(stator: Stator) -> Winding {
   Winding { stator, section_count: pattern.section_count(), a, b, c }
 }
 
+// Returns a phase's coils in the order that they're connected in series.
 pub fn Winding.coils(self, phase: Phase) -> [Coil] {
   match phase {
     :a => @a

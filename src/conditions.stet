@@ -23,6 +23,10 @@ spec fn slots_pair_off(stator: Stator) -> Bool {
 
 spec fn has_voltage(stator: Stator) -> Bool { stator.span * (stator.poles / 2) % stator.slots != 0 }
 
+pub spec fn are_met(stator: Stator) -> Bool {
+  has_third_turn(stator) and has_voltage(stator) and (stator.layers == 2 or slots_pair_off(stator))
+}
+
 // Returns the first condition that fails. Those that no change of span can mend come first.
 pub fn refusal(stator: Stator) -> Refusal? {
   // The condition that's named really fails, and a request that meets them all isn't refused.
@@ -31,9 +35,7 @@ pub fn refusal(stator: Stator) -> Refusal? {
     some(:odd_slots) => stator.layers == 1 and stator.slots % 2 != 0
     some(:unpaired_slots) => stator.layers == 1 and not slots_pair_off(stator)
     some(:no_voltage) => not has_voltage(stator)
-    none => has_third_turn(stator)
-      and has_voltage(stator)
-      and (stator.layers == 2 or slots_pair_off(stator))
+    none => are_met(stator)
   }
 
   if stator.slots % (3 * stator.slots.gcd(stator.pole_pairs())) != 0 { return :no_third_turn }

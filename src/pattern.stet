@@ -1,5 +1,8 @@
 // Which slots the coils start in, and the section after which that repeats.
+part proofs/pattern
+
 import ./conditions
+import ./divisors { divides, even_part }
 import ./stator { Stator }
 
 type Starts =
@@ -11,13 +14,18 @@ type Starts =
   | belt_blocks(width: Int)
 
 pub type Pattern { pub readonly stator: Stator, starts: Starts }
+  claim conditions.are_met(@stator) and suits(@stator, @starts)
 
 // A turn has six *belts*, one for each phase in each direction. A slot's angle falls at one of a
 // few evenly spaced places in its belt, and this is the spacing, in sixths of a step.
 fn place_spacing(stator: Stator) -> Int { stator.slots.gcd(6 * stator.angle(1)) }
 
 // This is the numerator of the familiar "slots per pole per phase".
-fn places_per_belt(stator: Stator) -> Int { stator.slots / place_spacing(stator) }
+fn places_per_belt(stator: Stator) -> Int {
+  claim 1 <= result <= stator.slots and result * place_spacing(stator) == stator.slots
+
+  stator.slots / place_spacing(stator)
+}
 
 fn place_in_belt(stator: Stator, slot: Size) -> Int {
   6 * stator.angle(slot) % stator.slots / place_spacing(stator)
@@ -26,15 +34,28 @@ fn place_in_belt(stator: Stator, slot: Size) -> Int {
 // In one layer, a span has to lead from each starting slot to one that isn't, so it has to be an
 // odd number of blocks. Many patterns do that, and this picks one with the highest voltage.
 fn single_layer_starts(stator: Stator) -> Starts {
+  proved require conditions.are_met(stator) and stator.layers == 1
+  claim suits(stator, result)
+
   places = places_per_belt(stator)
   common = stator.span.gcd(places)
 
   // If the coils need only half of a belt's places, use the ones that are closest together.
-  if places / common % 2 == 0 { return :belt_blocks(common) }
+  if places / common % 2 == 0 {
+    proof belt_blocks_suit(stator.span, places)
+    return :belt_blocks(common)
+  }
 
   // Otherwise, every pattern uses all the places. These blocks are the widest that keep all of the
   // core's symmetry, which lays a phase's coils side by side, as a winder expects.
   twos = 1 << stator.span.trailing_zeros()
+  proof {
+    odd = (stator.span / twos).gcd(places)
+    prove twos == even_part(stator.span)
+    divisors.divides_in_turn(odd, places, stator.slots)
+    slot_blocks_suit(stator.slots, stator.span, odd)
+  }
+
   :slot_blocks(twos * (stator.span / twos).gcd(places))
 }
 
@@ -52,6 +73,23 @@ pub fn Pattern.starts_coil(self, slot: Size) -> Bool {
     :every_slot => true
     :slot_blocks(width) => slot / width % 2 == 0
     :belt_blocks(width) => place_in_belt(@stator, slot) / width % 2 == 0
+  }
+}
+
+// A slot gets one side from each coil that starts there, and one from each that starts a span back.
+pub proof fn starts_fill_slots(pattern: Pattern, slot: Size) {
+  require slot <= 1 << 55
+  claim Int(pattern.starts_coil(slot)) + Int(pattern.starts_coil(slot + pattern.stator.span))
+    == pattern.stator.layers
+
+  stator = pattern.stator
+  if pattern.starts is :slot_blocks(width) { blocks_alternate(slot, slot + stator.span, width) }
+  if pattern.starts is :belt_blocks(width) {
+    places_are_evenly_stepped(stator, slot)
+    places_are_evenly_stepped(stator, slot + stator.span)
+    divisors.divides_in_turn(2, 2 * width, places_per_belt(stator))
+    place_step_is_odd(stator)
+    places_alternate(slot, stator.span, place_step(stator), places_per_belt(stator), width)
   }
 }
 

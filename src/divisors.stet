@@ -1,0 +1,67 @@
+// Facts about divisibility, for the other modules' proofs. Nothing here runs.
+
+pub spec fn divides(divisor: Int, number: Int) -> Bool { divisor > 0 and number % divisor == 0 }
+
+pub proof fn divides_product(divisor: Int, number: Int, factor: Int) {
+  require divides(divisor, number)
+  claim divides(divisor, number * factor)
+}
+
+pub proof fn divides_sum(divisor: Int, a: Int, b: Int) {
+  require divides(divisor, a), divides(divisor, b)
+  claim divides(divisor, a + b) and divides(divisor, a - b)
+}
+
+pub proof fn divides_in_turn(small: Int, middle: Int, large: Int) {
+  require divides(small, middle), divides(middle, large)
+  claim divides(small, large)
+}
+
+pub proof fn common_factor_cancels(divisor: Int, number: Int, factor: Int) {
+  require factor > 0
+  claim divides(divisor * factor, number * factor) == divides(divisor, number)
+}
+
+pub proof fn same_remainder(divisor: Int, a: Int, b: Int) {
+  require divisor > 0, a >= 0, b >= 0
+  claim divides(divisor, a - b) == (a % divisor == b % divisor)
+}
+
+proof fn euclid_step(a: Int, b: Int) {
+  require 0 <= a <= Int.max_value(), 0 < b <= Int.max_value()
+  claim a.gcd(b) == b.gcd(a % b)
+}
+
+pub proof fn divides_gcd_multiple(divisor: Int, a: Int, b: Int, factor: Int) {
+  require 0 < a <= Int.max_value(), 0 <= b <= Int.max_value()
+  require divides(divisor, a * factor), divides(divisor, b * factor)
+  claim divides(divisor, a.gcd(b) * factor)
+  decreases b
+
+  if b > 0 {
+    euclid_step(a, b)
+    divides_gcd_multiple(divisor, b, a % b, factor)
+  }
+}
+
+pub proof fn gcd_leaves_no_common_factor(a: Int, b: Int, factor: Int) {
+  require 0 < a <= Int.max_value(), 0 <= b <= Int.max_value(), factor > 1
+  claim not (divides(factor, a / a.gcd(b)) and divides(factor, b / a.gcd(b)))
+
+  common = a.gcd(b)
+  common_factor_cancels(factor, a / common, common)
+  common_factor_cancels(factor, b / common, common)
+  if divides(factor, a / common) and divides(factor, b / common) {
+    divides_gcd_multiple(factor * common, a, b, 1)
+  }
+}
+
+// The highest power of two that divides the number.
+pub spec fn even_part(number: Int) -> Int {
+  opaque
+
+  require 1 <= number <= 1 << 48
+  claim divides(result, number) and number / result % 2 == 1
+
+  1 << number.trailing_zeros()
+}

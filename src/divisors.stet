@@ -22,6 +22,13 @@ pub proof fn common_factor_cancels(divisor: Int, number: Int, factor: Int) {
   claim divides(divisor * factor, number * factor) == divides(divisor, number)
 }
 
+pub proof fn cofactors_swap(a: Int, b: Int, number: Int) {
+  require divides(b, number), divides(a, number / b)
+  claim divides(a, number) and divides(b, number / a)
+
+  prove number == number / b / a * b * a
+}
+
 pub proof fn same_remainder(divisor: Int, a: Int, b: Int) {
   require divisor > 0, a >= 0, b >= 0
   claim divides(divisor, a - b) == (a % divisor == b % divisor)

@@ -54,6 +54,7 @@ fn single_layer_starts(stator: Stator) -> Starts {
     prove twos == even_part(stator.span)
     divisors.divides_in_turn(odd, places, stator.slots)
     slot_blocks_suit(stator.slots, stator.span, odd)
+    divisors.common_factor_cancels(odd, places, 2 * twos)
   }
 
   :slot_blocks(twos * (stator.span / twos).gcd(places))
@@ -61,6 +62,8 @@ fn single_layer_starts(stator: Stator) -> Starts {
 
 pub fn Pattern.new(stator: Stator) -> Pattern {
   require conditions.refusal(stator) is none
+  claim result.stator == stator
+  claim never panics
 
   Pattern {
     stator,
@@ -94,7 +97,9 @@ pub proof fn starts_fill_slots(pattern: Pattern, slot: Size) {
 }
 
 // Moving a multiple of this many slots leads from a starting slot to another.
-fn Pattern.period(self) -> Int {
+pub fn Pattern.period(self) -> Int {
+  claim divides(result, @stator.slots)
+
   match @starts {
     :every_slot => 1
     :slot_blocks(width) => 2 * width
@@ -102,24 +107,44 @@ fn Pattern.period(self) -> Int {
   }
 }
 
+pub proof fn starts_repeat(pattern: Pattern, slot: Size, other: Size) {
+  require divides(pattern.period(), slot - other)
+  claim pattern.starts_coil(slot) == pattern.starts_coil(other)
+
+  if pattern.starts is :slot_blocks(width) { blocks_repeat(slot, other, width) }
+  if pattern.starts is :belt_blocks(_) { places_repeat(pattern.stator, slot, other) }
+}
+
 // Returns how many times the winding repeats around the core. The angles repeat
 // gcd(slots, pole pairs) times, but one layer's starting slots may repeat less often.
 pub fn Pattern.section_count(self) -> Int {
+  claim divides(result, @stator.slots) and divides(result, @stator.poles / 2)
+  claim divides(result, @stator.slots / @period())
+
   @stator.slots.gcd(@stator.pole_pairs()).gcd(@stator.slots / @period())
 }
 
 pub fn Pattern.section_slots(self) -> Size {
   // A section is a whole number of electrical turns.
   claim result * (@stator.poles / 2) % @stator.slots == 0
+  claim result > 0 and result * @section_count() == @stator.slots
+  claim divides(@period(), result)
 
+  proof divisors.cofactors_swap(@section_count(), @period(), @stator.slots)
   @stator.slots / @section_count()
 }
 
 // Returns how many slots lie between a coil and its twin in the next phase.
 pub fn Pattern.phase_shift(self) -> Size {
   claim 3 * @stator.angle(result) == @stator.slots
+  claim result < @stator.slots and divides(@period(), result)
+  claim never panics
 
+  spec known = known_phase_shift(self)
   for distance in 0..@section_slots() by @period() {
+    invariant distance <= known and divides(@period(), distance)
+
+    proof divisors.divides_sum(@period(), known, distance)
     if 3 * @stator.angle(distance) == @stator.slots { return distance }
   }
 

@@ -1,12 +1,14 @@
-// Why a pattern fills every slot.
+// Why a pattern fills every slot, repeats, and has a phase shift.
 part of pattern
 
 // A span is an odd number of blocks, and the blocks pair off.
 spec fn suits(stator: Stator, starts: Starts) -> Bool {
   match starts {
     :every_slot => stator.layers == 2
-    :slot_blocks(width) =>
-      stator.layers == 1 and divides(2 * width, stator.slots) and stator.span % (2 * width) == width
+    :slot_blocks(width) => stator.layers == 1
+      and divides(2 * width, stator.slots)
+      and divides(2 * width, common_period(stator))
+      and stator.span % (2 * width) == width
     :belt_blocks(width) => stator.layers == 1
       and divides(2 * width, places_per_belt(stator))
       and stator.span % (2 * width) == width
@@ -134,4 +136,117 @@ proof fn places_alternate(slot: Int, span: Int, step: Int, places: Int, width: I
   divisors.divides_product(2 * width, places, laps)
   divisors.divides_sum(2 * width, span * step - width, places * laps)
   blocks_alternate(slot * step % places, (slot + span) * step % places, width)
+}
+
+proof fn blocks_repeat(a: Int, b: Int, width: Int) {
+  require a >= 0, b >= 0, divides(2 * width, a - b)
+  claim (a / width % 2 == 0) == (b / width % 2 == 0)
+
+  divisors.same_remainder(2 * width, a, b)
+  block_parity(a, width)
+  block_parity(b, width)
+}
+
+proof fn places_repeat(stator: Stator, slot: Size, other: Size) {
+  require divides(places_per_belt(stator), slot - other)
+  claim place_in_belt(stator, slot) == place_in_belt(stator, other)
+
+  step = place_step(stator)
+  places_are_evenly_stepped(stator, slot)
+  places_are_evenly_stepped(stator, other)
+  divisors.divides_product(places_per_belt(stator), slot - other, step)
+  divisors.same_remainder(places_per_belt(stator), slot * step, other * step)
+}
+
+proof fn spacing_has_a_spare_three(slots: Int, pairs: Int) {
+  require 1 <= slots <= 1 << 48, 1 <= pairs <= Int.max_value(), divides(3 * slots.gcd(pairs), slots)
+  claim not divides(3, 6 * (pairs % slots) / slots.gcd(6 * (pairs % slots)))
+
+  common = slots.gcd(pairs)
+  angle = pairs % slots
+  spacing = slots.gcd(6 * angle)
+  prove divides(common, angle)
+  divisors.divides_product(common, angle, 2)
+  divisors.common_factor_cancels(common, 2 * angle, 3)
+  divisors.divides_gcd_multiple(3 * common, slots, 6 * angle, 1)
+  if divides(3, 6 * angle / spacing) {
+    prove divides(spacing, 2 * angle)
+    divisors.divides_product(spacing, slots, 2)
+    divisors.divides_product(spacing, slots, 2 * (pairs / slots))
+    divisors.divides_sum(spacing, 2 * angle, slots * (2 * (pairs / slots)))
+    divisors.divides_gcd_multiple(spacing, slots, pairs, 2)
+    divisors.divides_in_turn(3 * common, spacing, 2 * common)
+  }
+}
+
+proof fn three_divides_no_power_of_two(exponent: Int) {
+  require exponent >= 0
+  claim not divides(3, 1 << exponent)
+
+  if exponent > 0 { three_divides_no_power_of_two(exponent - 1) }
+}
+
+// One third or two thirds of a turn, taken once or twice, make one third.
+proof fn thirds_make_one_third(angle: Int, thirds: Int, turn: Int) {
+  require turn > 0, thirds >= 0, not divides(3, thirds), 3 * angle == thirds * turn
+  claim 3 * (thirds % 3 * angle % turn) == turn
+
+  turns = thirds % 3 * thirds / 3
+  prove thirds % 3 * thirds == 3 * turns + 1 by { cases thirds % 3 }
+  prove 3 * (thirds % 3 * angle) == 3 * (turns * turn) + turn
+  division_is_unique(thirds % 3 * angle, turn, turns, turn / 3)
+}
+
+// Every pattern repeats after this many slots.
+spec fn common_period(stator: Stator) -> Int {
+  2 * even_part(stator.span) * places_per_belt(stator)
+}
+
+// A distance that's a third of a turn, though it may go around the core many times.
+spec fn long_phase_shift(stator: Stator) -> Int {
+  opaque
+
+  require conditions.are_met(stator)
+  claim result >= 0 and divides(common_period(stator), result)
+  claim 3 * (result * stator.angle(1) % stator.slots) == stator.slots
+
+  thirds = even_part(stator.span) * place_step(stator)
+  prove not divides(3, place_step(stator)) by {
+    unfold place_step(stator)
+    spacing_has_a_spare_three(stator.slots, stator.poles / 2)
+  }
+
+  prove not divides(3, even_part(stator.span)) by {
+    unfold even_part(stator.span)
+    three_divides_no_power_of_two(stator.span.trailing_zeros())
+  }
+
+  prove not divides(3, thirds)
+  prove 3 * (common_period(stator) * stator.angle(1)) == thirds * stator.slots
+  thirds_make_one_third(common_period(stator) * stator.angle(1), thirds, stator.slots)
+  thirds % 3 * common_period(stator)
+}
+
+proof fn sections_keep_angles(distance: Int, section: Int, pairs: Int, slots: Int) {
+  require distance >= 0, section > 0, pairs >= 0, divides(slots, section * pairs)
+  claim distance % section * pairs % slots == distance * (pairs % slots) % slots
+
+  divisors.divides_product(slots, section * pairs, distance / section)
+  divisors.same_remainder(slots, distance * pairs, distance % section * pairs)
+}
+
+// A distance at which the search in `phase_shift` would stop.
+spec fn known_phase_shift(pattern: Pattern) -> Int {
+  opaque
+
+  claim 0 <= result < pattern.section_slots() and divides(pattern.period(), result)
+  claim 3 * (result * (pattern.stator.poles / 2) % pattern.stator.slots) == pattern.stator.slots
+
+  stator = pattern.stator
+  (shift, section) = (long_phase_shift(stator), pattern.section_slots())
+  divisors.divides_in_turn(pattern.period(), common_period(stator), shift)
+  divisors.divides_product(pattern.period(), section, shift / section)
+  divisors.divides_sum(pattern.period(), shift, section * (shift / section))
+  sections_keep_angles(shift, section, stator.poles / 2, stator.slots)
+  shift % section
 }

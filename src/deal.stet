@@ -1,7 +1,35 @@
 // Picks the coils of phase A. The other two phases are copies of it, further around the core.
+part proofs/deal
+
 import ./coil { Coil, Direction, exact_voltage_angle, is_near_zero }
-import ./pattern { Pattern }
+import ./divisors { divides }
+import ./pattern { Pattern, starts_repeat }
 import ./stator { Stator }
+
+spec fn is_in_first_belt(pattern: Pattern, coil: Coil) -> Bool {
+  opaque
+
+  claim if result {
+    exact_voltage_angle(pattern.stator, coil) < pattern.stator.slots
+  }
+
+  pattern.starts_coil(coil.start)
+    and exact_voltage_angle(pattern.stator, coil) < pattern.stator.slots
+}
+
+// The coils in the first belt that start before slot `end`, in order.
+spec fn belt_coils(pattern: Pattern, end: Size) -> [Coil] {
+  claim every coil: Coil {
+    result.has(coil) == (coil.start < end and is_in_first_belt(pattern, coil))
+  }
+
+  if end == 0 { return [] }
+  forward = Coil { start: end - 1, direction: :forward }
+  backward = Coil { start: end - 1, direction: :reverse }
+  before = belt_coils(pattern, end - 1)
+  if is_in_first_belt(pattern, forward) { return before + [forward] }
+  if is_in_first_belt(pattern, backward) { before + [backward] } else { before }
+}
 
 // Returns the coils of one section whose voltage falls in the first belt, in either direction.
 fn first_belt(pattern: Pattern) -> List<Coil> {
@@ -9,8 +37,16 @@ fn first_belt(pattern: Pattern) -> List<Coil> {
     exact_voltage_angle(pattern.stator, coil) < pattern.stator.slots
   }
 
+  claim result == belt_coils(pattern, pattern.section_slots())
+  claim not result.is_empty()
+
+  prove is_in_first_belt(pattern, Coil { start: 0, direction: :forward })
   var coils = List<Coil>()
   for start in 0..pattern.section_slots() {
+    invariant coils == belt_coils(pattern, start)
+
+    proof unfold is_in_first_belt(pattern, Coil { start, direction: :forward })
+    proof unfold is_in_first_belt(pattern, Coil { start, direction: :reverse })
     if not pattern.starts_coil(start) { continue }
     for direction in Direction.all {
       coil = Coil { start, direction }
@@ -53,22 +89,17 @@ fn relative_to(stator: Stator, coil: Coil, lead: Coil) -> Coil {
   }
 }
 
-proof fn sections_are_in_step(stator: Stator, coil: Coil, section: Int, section_slots: Int) {
-  require section >= 0, section_slots >= 0, section_slots * (stator.poles / 2) % stator.slots == 0
-  claim exact_voltage_angle(stator, Coil {
-    ..coil,
-    start: (coil.start + section * section_slots) % stator.slots,
-  }) == exact_voltage_angle(stator, coil)
-
-  // The move adds whole turns to the slot's angle.
-  pairs = stator.poles / 2
-  start = (coil.start + section * section_slots) % stator.slots
-  prove start * pairs % stator.slots == coil.start * pairs % stator.slots
+// The coils are those in the first belt, all around the core, as they are relative to `lead`.
+pub spec fn is_first_phase(pattern: Pattern, lead: Coil, coils: [Coil]) -> Bool {
+  belt_coils(pattern, pattern.stator.slots).has(lead)
+    and is_permutation(coils, dealt(pattern, lead, pattern.stator.slots))
 }
 
 // Returns phase A's coils in order around the core. The first is a forward coil in slot 0.
 pub fn first_phase(pattern: Pattern) -> List<Coil> {
   claim every coil in result { is_near_zero(pattern.stator, coil) }
+  claim any lead: Coil { is_first_phase(pattern, lead, result) }
+  claim never panics
 
   stator = pattern.stator
   section_slots = pattern.section_slots()
@@ -77,14 +108,19 @@ pub fn first_phase(pattern: Pattern) -> List<Coil> {
 
   var coils = List<Coil>()
   for section in 0..pattern.section_count() {
-    invariant every done in coils { is_near_zero(stator, done) }
+    invariant section * section_slots <= stator.slots
+    invariant coils == dealt(pattern, lead, section * section_slots)
 
-    for coil in belt {
-      proof sections_are_in_step(stator, coil, section, section_slots)
+    spec before = coils
+    spec added = dealt_in_section(pattern, lead, section, section_slots)
+    for at, coil in belt {
+      invariant coils == before + added[..at]
+
       coils.push(relative_to(stator, coil.moved(stator, section * section_slots), lead))
     }
   }
 
   coils.sort_by_int(coil => coil.start)
+  proof one_belt_is_near_zero(pattern, lead, coils)
   coils
 }

@@ -1,6 +1,7 @@
 // Picks the coils of phase A. The other two phases are copies of it, further around the core.
 part proofs/deal
 
+import ./balance { are_on_core, start_after, starts_in }
 import ./coil { Coil, Direction, exact_voltage_angle, is_near_zero }
 import ./divisors { divides }
 import ./pattern { Pattern, starts_repeat }
@@ -98,6 +99,7 @@ pub spec fn is_first_phase(pattern: Pattern, lead: Coil, coils: [Coil]) -> Bool 
 // Returns phase A's coils in order around the core. The first is a forward coil in slot 0.
 pub fn first_phase(pattern: Pattern) -> List<Coil> {
   claim every coil in result { is_near_zero(pattern.stator, coil) }
+  claim are_on_core(pattern.stator, result)
   claim any lead: Coil { is_first_phase(pattern, lead, result) }
   claim never panics
 
@@ -121,6 +123,7 @@ pub fn first_phase(pattern: Pattern) -> List<Coil> {
   }
 
   coils.sort_by_int(coil => coil.start)
+  proof renumbering_moves_starts(pattern, lead)
   proof one_belt_is_near_zero(pattern, lead, coils)
   coils
 }

@@ -1,4 +1,4 @@
-// Facts about divisibility, for the other modules' proofs. Nothing here runs.
+// Facts about divisors and remainders, for the other modules' proofs. Nothing here runs.
 
 pub spec fn divides(divisor: Int, number: Int) -> Bool { divisor > 0 and number % divisor == 0 }
 
@@ -32,6 +32,31 @@ pub proof fn cofactors_swap(a: Int, b: Int, number: Int) {
 pub proof fn same_remainder(divisor: Int, a: Int, b: Int) {
   require divisor > 0, a >= 0, b >= 0
   claim divides(divisor, a - b) == (a % divisor == b % divisor)
+}
+
+pub proof fn wraps_once(a: Int, b: Int, modulus: Int) {
+  require 0 <= a < modulus, 0 <= b <= modulus
+  claim (a + b) % modulus == if a + b < modulus { a + b } else { a + b - modulus }
+}
+
+pub proof fn steps_commute(from: Int, a: Int, b: Int, modulus: Int) {
+  require from >= 0, a >= 0, b >= 0, modulus > 0
+  claim ((from + a) % modulus + b) % modulus == ((from + b) % modulus + a) % modulus
+}
+
+pub spec fn step_back(from: Int, distance: Int, modulus: Int) -> Int {
+  opaque
+
+  require 0 <= from < modulus, 0 <= distance < modulus
+  claim 0 <= result < modulus and (result + distance) % modulus == from
+
+  if from >= distance { from - distance } else { from - distance + modulus }
+}
+
+pub proof fn multiples_add(a: Int, b: Int, factor: Int, modulus: Int) {
+  require a >= 0, b >= 0, factor >= 0, modulus > 0
+  claim (a + b) % modulus * factor % modulus
+    == (a * factor % modulus + b * factor % modulus) % modulus
 }
 
 proof fn euclid_step(a: Int, b: Int) {

@@ -134,10 +134,16 @@ pub fn Pattern.section_slots(self) -> Size {
   @stator.slots / @section_count()
 }
 
+// Moving this far adds a third of a turn, and leads from a starting slot to another.
+pub spec fn Pattern.is_phase_shift(self, distance: Size) -> Bool {
+  3 * @stator.angle(distance) == @stator.slots
+    and distance < @stator.slots
+    and divides(@period(), distance)
+}
+
 // Returns how many slots lie between a coil and its twin in the next phase.
 pub fn Pattern.phase_shift(self) -> Size {
-  claim 3 * @stator.angle(result) == @stator.slots
-  claim result < @stator.slots and divides(@period(), result)
+  claim @is_phase_shift(result)
   claim never panics
 
   spec known = known_phase_shift(self)

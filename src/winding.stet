@@ -1,27 +1,18 @@
 // A whole three-phase winding. Only this module can make one, so each one meets the claims below.
-import ./coil { Coil, exact_voltage_angle, is_near_zero }
+part proofs/winding
+
+import ./balance { are_on_core, fill_core, is_third_after, sides_in, start_after, starts_in }
+import ./coil { Coil, is_near_zero }
 import ./conditions
 import ./deal
-import ./pattern { Pattern }
+import ./divisors { step_back }
+import ./pattern { Pattern, starts_fill_slots, starts_repeat }
 import ./stator { Stator }
 
 pub table Phase | letter: Str {
   a             | "A"
   b             | "B"
   c             | "C"
-}
-
-// Each coil of `later` is a third of a turn after the coil that has its position in `earlier`.
-spec fn is_third_after(stator: Stator, later: [Coil], earlier: [Coil]) -> Bool {
-  later.size == earlier.size and every at, coil in earlier {
-    exact_voltage_angle(stator, later[at])
-      == (exact_voltage_angle(stator, coil) + 2 * stator.slots) % (6 * stator.slots)
-  }
-}
-
-spec fn sides_in(stator: Stator, coils: [Coil], slot: Int) -> Int {
-  coils.count(coil => coil.start == slot)
-    + coils.count(coil => (coil.start + stator.span) % stator.slots == slot)
 }
 
 // The claims are about `coils` and not the private lists, since that's what other modules read.
@@ -42,14 +33,12 @@ pub type Winding {
   claim @stator.span * (@stator.poles / 2) % @stator.slots != 0
 
   // Every slot holds exactly the requested number of coil sides.
-  claim every slot in 0..@stator.slots {
-    sides_in(@stator, @coils(:a) + @coils(:b) + @coils(:c), slot) == @stator.layers
-  }
+  claim fill_core(@stator, @coils(:a) + @coils(:b) + @coils(:c))
 
 fn fills_every_slot(stator: Stator, coils: [Coil]) -> Bool {
-  claim if result {
-    every slot in 0..stator.slots { sides_in(stator, coils, slot) == stator.layers }
-  }
+  proved require are_on_core(stator, coils)
+  claim result == fill_core(stator, coils)
+  claim never panics
 
   var sides = List.filled(stator.slots, 0)
   for at, coil in coils {
@@ -65,6 +54,7 @@ fn fills_every_slot(stator: Stator, coils: [Coil]) -> Bool {
 fn next_phase(stator: Stator, coils: [Coil], shift: Size) -> List<Coil> {
   proved require 3 * stator.angle(shift) == stator.slots
   claim is_third_after(stator, result, coils)
+  claim start_after(stator, result, coils, shift)
 
   coils.map(coil => coil.moved(stator, shift))
 }
@@ -73,11 +63,16 @@ pub fn Winding.new(stator: Stator) -> Winding {
   require conditions.refusal(stator) is none
   claim result.stator == stator
 
+  // Every request that meets the conditions gets a winding.
+  claim never panics
+  claim terminates
+
   pattern = Pattern(stator)
   shift = pattern.phase_shift()
   a = deal.first_phase(pattern)
   b = next_phase(stator, a, shift)
   c = next_phase(stator, b, shift)
+  proof phases_fill_core(pattern, a, b, c, shift)
   if not fills_every_slot(stator, a + b + c) { panic("the three phases fill every slot") }
 
   Winding { stator, section_count: pattern.section_count(), a, b, c }

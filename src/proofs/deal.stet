@@ -1,4 +1,4 @@
-// Why dealing one section, and repeating it, deals the whole core.
+// Why dealing one section, and repeating it, gives phase A its share of the whole core.
 part of deal
 
 proof fn sections_are_in_step(stator: Stator, coil: Coil, distance: Int) {
@@ -98,4 +98,116 @@ proof fn one_belt_is_near_zero(pattern: Pattern, lead: Coil, coils: [Coil]) {
   }
 
   unfold dealt(pattern, lead, stator.slots)
+}
+
+// Whether a coil in this slot would lie in the first belt, in one direction or the other.
+spec fn faces_first_belt(stator: Stator, slot: Int) -> Bool {
+  opaque
+
+  angle = 6 * (slot * (stator.poles / 2) % stator.slots)
+  angle < stator.slots or 3 * stator.slots <= angle < 4 * stator.slots
+}
+
+proof fn one_of_three_faces_first_belt(stator: Stator, slot: Int, shift: Int) {
+  require slot >= 0, shift >= 0, 3 * (shift * (stator.poles / 2) % stator.slots) == stator.slots
+
+  spec second = (slot + shift) % stator.slots
+  spec third = (second + shift) % stator.slots
+  claim Int(faces_first_belt(stator, slot))
+      + Int(faces_first_belt(stator, second))
+      + Int(faces_first_belt(stator, third))
+    == 1
+
+  next = (slot + shift) % stator.slots
+  divisors.multiples_add(slot, shift, stator.poles / 2, stator.slots)
+  divisors.multiples_add(next, shift, stator.poles / 2, stator.slots)
+  divisors.wraps_once(slot * (stator.poles / 2) % stator.slots, stator.slots / 3, stator.slots)
+  divisors.wraps_once(next * (stator.poles / 2) % stator.slots, stator.slots / 3, stator.slots)
+  unfold faces_first_belt(stator, slot)
+  unfold faces_first_belt(stator, next)
+  unfold faces_first_belt(stator, (next + shift) % stator.slots)
+}
+
+proof fn one_direction_is_in_first_belt(pattern: Pattern, start: Size) {
+  claim (is_in_first_belt(pattern, Coil { start, direction: :forward })
+      or is_in_first_belt(pattern, Coil { start, direction: :reverse }))
+    == (pattern.starts_coil(start) and faces_first_belt(pattern.stator, start))
+
+  stator = pattern.stator
+  (forward, backward) = (Coil { start, direction: :forward }, Coil { start, direction: :reverse })
+  prove faces_first_belt(stator, start)
+    == (forward.voltage_angle(stator) < stator.slots
+      or backward.voltage_angle(stator) < stator.slots)
+  unfold is_in_first_belt(pattern, forward)
+  unfold is_in_first_belt(pattern, backward)
+}
+
+proof fn belt_starts(pattern: Pattern, end: Size, slot: Size) {
+  claim starts_in(belt_coils(pattern, end), slot)
+    == Int(slot < end and pattern.starts_coil(slot) and faces_first_belt(pattern.stator, slot))
+  decreases end
+
+  one_direction_is_in_first_belt(pattern, slot)
+  if end > 0 { belt_starts(pattern, end - 1, slot) }
+}
+
+proof fn renumbering_moves_starts(pattern: Pattern, lead: Coil) {
+  require lead.start < pattern.stator.slots
+
+  spec coils = dealt(pattern, lead, pattern.stator.slots)
+  claim are_on_core(pattern.stator, coils)
+  claim start_after(pattern.stator, belt_coils(pattern, pattern.stator.slots), coils, lead.start)
+
+  stator = pattern.stator
+  prove every coil in belt_coils(pattern, stator.slots) {
+    start = relative_to(stator, coil, lead).start
+    start < stator.slots and coil.start == (start + lead.start) % stator.slots
+  }
+
+  unfold dealt(pattern, lead, stator.slots)
+}
+
+proof fn first_phase_starts(pattern: Pattern, lead: Coil, coils: [Coil], slot: Int) {
+  require is_first_phase(pattern, lead, coils), 0 <= slot < pattern.stator.slots
+
+  spec original = (slot + lead.start) % pattern.stator.slots
+  claim starts_in(coils, slot)
+    == Int(pattern.starts_coil(original) and faces_first_belt(pattern.stator, original))
+
+  stator = pattern.stator
+  unsorted = dealt(pattern, lead, stator.slots)
+  prove starts_in(coils, slot) == starts_in(unsorted, slot)
+  renumbering_moves_starts(pattern, lead)
+  balance.starts_move_along(stator, belt_coils(pattern, stator.slots), unsorted, lead.start, slot)
+  belt_starts(pattern, stator.slots, (slot + lead.start) % stator.slots)
+}
+
+// Of three starting slots that are a phase shift apart, phase A takes exactly one.
+pub proof fn first_phase_takes_one_of_three(
+  pattern: Pattern,
+  lead: Coil,
+  coils: [Coil],
+  shift: Size,
+  slot: Int,
+) {
+  require is_first_phase(pattern, lead, coils),
+    pattern.is_phase_shift(shift),
+    0 <= slot < pattern.stator.slots
+
+  spec second = (slot + shift) % pattern.stator.slots
+  spec third = (second + shift) % pattern.stator.slots
+  claim starts_in(coils, slot) + starts_in(coils, second) + starts_in(coils, third)
+    == Int(pattern.starts_coil((third + lead.start) % pattern.stator.slots))
+
+  slots = pattern.stator.slots
+  next = (slot + shift) % slots
+  original = (slot + lead.start) % slots
+  first_phase_starts(pattern, lead, coils, slot)
+  first_phase_starts(pattern, lead, coils, next)
+  first_phase_starts(pattern, lead, coils, (next + shift) % slots)
+  divisors.steps_commute(slot, shift, lead.start, slots)
+  divisors.steps_commute(next, shift, lead.start, slots)
+  moves_keep_starts(pattern, original, shift)
+  moves_keep_starts(pattern, (original + shift) % slots, shift)
+  one_of_three_faces_first_belt(pattern.stator, original, shift)
 }

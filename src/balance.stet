@@ -1,0 +1,71 @@
+// What it means for coils to make a balanced winding. Claims use these words, and nothing here
+// runs.
+import ./coil { Coil, exact_voltage_angle }
+import ./stator { Stator }
+import ./divisors
+
+// Each coil of `later` is a third of a turn after the coil that has its position in `earlier`.
+pub spec fn is_third_after(stator: Stator, later: [Coil], earlier: [Coil]) -> Bool {
+  later.size == earlier.size and every at, coil in earlier {
+    exact_voltage_angle(stator, later[at])
+      == (exact_voltage_angle(stator, coil) + 2 * stator.slots) % (6 * stator.slots)
+  }
+}
+
+pub spec fn are_on_core(stator: Stator, coils: [Coil]) -> Bool {
+  every coil in coils { coil.start < stator.slots }
+}
+
+pub spec fn starts_in(coils: [Coil], slot: Int) -> Int { coils.count(coil => coil.start == slot) }
+
+pub spec fn ends_in(stator: Stator, coils: [Coil], slot: Int) -> Int {
+  coils.count(coil => (coil.start + stator.span) % stator.slots == slot)
+}
+
+pub spec fn sides_in(stator: Stator, coils: [Coil], slot: Int) -> Int {
+  starts_in(coils, slot) + ends_in(stator, coils, slot)
+}
+
+// Every slot holds exactly the requested number of coil sides.
+pub spec fn fill_core(stator: Stator, coils: [Coil]) -> Bool {
+  are_on_core(stator, coils)
+    and every slot in 0..stator.slots { sides_in(stator, coils, slot) == stator.layers }
+}
+
+pub proof fn ends_follow_starts(stator: Stator, coils: [Coil], slot: Int) {
+  require are_on_core(stator, coils), 0 <= slot < stator.slots
+  claim ends_in(stator, coils, (slot + stator.span) % stator.slots) == starts_in(coils, slot)
+
+  end = (slot + stator.span) % stator.slots
+  count_same(
+    coils,
+    coil => (coil.start + stator.span) % stator.slots == end,
+    coil => coil.start == slot,
+  )
+}
+
+// Each coil of `later` starts `distance` slots after the one that has its position in `earlier`.
+pub spec fn start_after(stator: Stator, later: [Coil], earlier: [Coil], distance: Int) -> Bool {
+  later.size == earlier.size
+    and every at, coil in earlier { later[at].start == (coil.start + distance) % stator.slots }
+}
+
+pub proof fn starts_move_along(
+  stator: Stator,
+  later: [Coil],
+  earlier: [Coil],
+  distance: Int,
+  slot: Int,
+) {
+  require 0 <= distance < stator.slots, 0 <= slot < stator.slots
+  require are_on_core(stator, earlier), start_after(stator, later, earlier, distance)
+  claim starts_in(later, (slot + distance) % stator.slots) == starts_in(earlier, slot)
+  decreases earlier.size
+
+  if earlier.size > 0 {
+    last = earlier.size - 1
+    starts_move_along(stator, later[..last], earlier[..last], distance, slot)
+    divisors.wraps_once(slot, distance, stator.slots)
+    divisors.wraps_once(earlier[last].start, distance, stator.slots)
+  }
+}

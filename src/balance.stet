@@ -69,3 +69,40 @@ pub proof fn starts_move_along(
     divisors.wraps_once(earlier[last].start, distance, stator.slots)
   }
 }
+
+// Each coil has a twin, with the same direction, `distance` slots further around the core.
+pub spec fn repeat_after(stator: Stator, coils: [Coil], distance: Size) -> Bool {
+  every coil in coils {
+    coils.has(Coil { ..coil, start: (coil.start + distance) % stator.slots })
+  }
+}
+
+// Moving all the coils, and perhaps reversing them all, doesn't change when they repeat.
+pub proof fn copies_repeat_alike(
+  stator: Stator,
+  later: [Coil],
+  earlier: [Coil],
+  shift: Size,
+  is_reversed: Bool,
+  distance: Size,
+) {
+  require shift < stator.slots,
+    are_on_core(stator, earlier),
+    start_after(stator, later, earlier, shift)
+  require every at, coil in earlier { (later[at].direction != coil.direction) == is_reversed }
+  claim repeat_after(stator, later, distance) == repeat_after(stator, earlier, distance)
+
+  prove every at, coil in earlier {
+    every other, twin in earlier {
+      (twin == coil.moved(stator, distance)) == (later[other] == later[at].moved(stator, distance))
+    }
+  } by {
+    divisors.steps_commute(coil.start, shift, distance, stator.slots)
+    divisors.wraps_once(twin.start, shift, stator.slots)
+    divisors.wraps_once((coil.start + distance) % stator.slots, shift, stator.slots)
+  }
+
+  prove every at, coil in earlier {
+    earlier.has(coil.moved(stator, distance)) == later.has(later[at].moved(stator, distance))
+  }
+}

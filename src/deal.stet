@@ -1,10 +1,10 @@
 // Picks the coils of phase A. The other two phases are copies of it, further around the core.
-part proofs/deal
+part proofs/deal, proofs/section
 
-import ./balance { are_on_core, start_after, starts_in }
+import ./balance { are_on_core, repeat_after, start_after, starts_in }
 import ./coil { Coil, Direction, exact_voltage_angle, is_near_zero }
 import ./divisors { divides }
-import ./pattern { Pattern, starts_repeat }
+import ./pattern { Pattern, only_sections_repeat, starts_repeat }
 import ./stator { Stator }
 
 spec fn is_in_first_belt(pattern: Pattern, coil: Coil) -> Bool {
@@ -101,6 +101,10 @@ pub fn first_phase(pattern: Pattern) -> List<Coil> {
   claim every coil in result { is_near_zero(pattern.stator, coil) }
   claim are_on_core(pattern.stator, result)
   claim any lead: Coil { is_first_phase(pattern, lead, result) }
+  claim every distance in 1..=pattern.section_slots() {
+    repeat_after(pattern.stator, result, distance) == (distance == pattern.section_slots())
+  }
+
   claim never panics
 
   stator = pattern.stator
@@ -125,5 +129,6 @@ pub fn first_phase(pattern: Pattern) -> List<Coil> {
   coils.sort_by_int(coil => coil.start)
   proof renumbering_moves_starts(pattern, lead)
   proof one_belt_is_near_zero(pattern, lead, coils)
+  proof section_is_shortest(pattern, lead, coils)
   coils
 }

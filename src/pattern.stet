@@ -134,6 +134,27 @@ pub fn Pattern.section_slots(self) -> Size {
   @stator.slots / @section_count()
 }
 
+// A move that keeps each slot's angle, and each starting slot, is a whole number of sections.
+pub proof fn only_sections_repeat(pattern: Pattern, distance: Size) {
+  require pattern.stator.angle(distance) == 0
+  require every slot in 0..pattern.stator.slots {
+    if pattern.starts_coil(slot) {
+      pattern.starts_coil((slot + distance) % pattern.stator.slots)
+    }
+  }
+
+  claim divides(pattern.section_slots(), distance)
+
+  stator = pattern.stator
+  if pattern.starts is :slot_blocks(width) {
+    prove width < stator.slots and pattern.starts_coil(0) and pattern.starts_coil(width - 1)
+    blocks_repeat_no_sooner(width, stator.slots, distance)
+  }
+
+  whole_turns_keep_places(stator, distance)
+  section_divides(stator.slots, stator.poles / 2, pattern.period(), distance)
+}
+
 // Moving this far adds a third of a turn, and leads from a starting slot to another.
 pub spec fn Pattern.is_phase_shift(self, distance: Size) -> Bool {
   3 * @stator.angle(distance) == @stator.slots

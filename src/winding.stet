@@ -1,11 +1,13 @@
 // A whole three-phase winding. Only this module can make one, so each one meets the claims below.
 part proofs/winding
 
-import ./balance { are_on_core, fill_core, is_third_after, sides_in, start_after, starts_in }
+import ./balance {
+  are_on_core, fill_core, is_third_after, repeat_after, sides_in, start_after, starts_in,
+}
 import ./coil { Coil, is_near_zero }
 import ./conditions
 import ./deal
-import ./divisors { step_back }
+import ./divisors { divides, step_back }
 import ./pattern { Pattern, starts_fill_slots, starts_repeat }
 import ./stator { Stator }
 
@@ -34,6 +36,16 @@ pub type Winding {
 
   // Every slot holds exactly the requested number of coil sides.
   claim fill_core(@stator, @coils(:a) + @coils(:b) + @coils(:c))
+
+  // A section has a whole number of slots and of pole pairs. Each phase repeats after it, with the
+  // same directions, and the winding doesn't repeat any sooner.
+  claim divides(@section_count, @stator.slots) and divides(@section_count, @stator.poles / 2)
+  claim every phase in Phase.all {
+    repeat_after(@stator, @coils(phase), @stator.slots / @section_count)
+  }
+  claim every distance in 1..@stator.slots / @section_count {
+    not repeat_after(@stator, @coils(:a), distance)
+  }
 
 fn fills_every_slot(stator: Stator, coils: [Coil]) -> Bool {
   proved require are_on_core(stator, coils)
@@ -72,7 +84,12 @@ pub fn Winding.new(stator: Stator) -> Winding {
   a = deal.first_phase(pattern)
   b = next_phase(stator, a, shift)
   c = next_phase(stator, b, shift)
-  proof phases_fill_core(pattern, a, b, c, shift)
+  proof {
+    phases_fill_core(pattern, a, b, c, shift)
+    phases_repeat_alike(stator, b, a, shift, pattern.section_slots())
+    phases_repeat_alike(stator, c, b, shift, pattern.section_slots())
+  }
+
   if not fills_every_slot(stator, a + b + c) { panic("the three phases fill every slot") }
 
   Winding { stator, section_count: pattern.section_count(), a, b, c }

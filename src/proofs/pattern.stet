@@ -250,3 +250,42 @@ spec fn known_phase_shift(pattern: Pattern) -> Int {
   sections_keep_angles(shift, section, stator.poles / 2, stator.slots)
   shift % section
 }
+
+// If both ends of the first block land in starting blocks, the move is a whole number of periods.
+proof fn blocks_repeat_no_sooner(width: Int, slots: Int, distance: Int) {
+  require distance >= 0, slots > 0, divides(2 * width, slots)
+  require distance % slots / width % 2 == 0, (width - 1 + distance) % slots / width % 2 == 0
+  claim divides(2 * width, distance)
+
+  last = width - 1 + distance
+  divisors.divides_product(2 * width, slots, distance / slots)
+  divisors.divides_product(2 * width, slots, last / slots)
+  blocks_repeat(distance, distance % slots, width)
+  blocks_repeat(last, last % slots, width)
+  block_parity(distance, width)
+  block_parity(last, width)
+}
+
+proof fn whole_turns_keep_places(stator: Stator, distance: Size) {
+  require stator.angle(distance) == 0
+  claim divides(places_per_belt(stator), distance)
+
+  prove divides(stator.slots, stator.angle(1) * distance)
+
+  divisors.divides_product(stator.slots, stator.angle(1) * distance, 6)
+  divisors.divides_gcd_multiple(stator.slots, stator.slots, 6 * stator.angle(1), distance)
+  divisors.common_factor_cancels(places_per_belt(stator), distance, place_spacing(stator))
+}
+
+// The section is the least common multiple of the period, and of the slots that angles repeat in.
+proof fn section_divides(slots: Int, pairs: Int, period: Int, distance: Int) {
+  require 1 <= slots <= 1 << 48, 1 <= pairs <= Int.max_value()
+  require divides(period, slots), divides(period, distance), divides(slots, distance * pairs)
+  claim divides(slots / slots.gcd(pairs).gcd(slots / period), distance)
+
+  count = slots.gcd(pairs).gcd(slots / period)
+  divisors.divides_gcd_multiple(slots, slots, pairs, distance)
+  divisors.common_factor_cancels(period, distance, slots / period)
+  divisors.divides_gcd_multiple(slots, slots.gcd(pairs), slots / period, distance)
+  divisors.common_factor_cancels(slots / count, distance, count)
+}

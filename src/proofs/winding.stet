@@ -1,4 +1,4 @@
-// Why the three phases fill every slot.
+// Why the three phases fill every slot, and repeat together.
 part of winding
 
 // Each slot that the pattern starts a coil in, counted from `offset`, has one of these coils.
@@ -69,4 +69,19 @@ proof fn phases_fill_core(pattern: Pattern, a: [Coil], b: [Coil], c: [Coil], shi
       pattern_fills_slot(pattern, lead.start, a + b + c, slot)
     }
   }
+}
+
+proof fn phases_repeat_alike(
+  stator: Stator,
+  later: [Coil],
+  earlier: [Coil],
+  shift: Size,
+  distance: Size,
+) {
+  require shift < stator.slots,
+    are_on_core(stator, earlier),
+    later == earlier.map(coil => coil.moved(stator, shift))
+  claim repeat_after(stator, later, distance) == repeat_after(stator, earlier, distance)
+
+  balance.copies_repeat_alike(stator, later, earlier, shift, false, distance)
 }

@@ -1,0 +1,128 @@
+// Why phase A repeats after a section, and no sooner.
+part of deal
+
+// A move that adds a little to each angle would, done often enough, take a coil out of its belt.
+proof fn repeats_keep_angles(pattern: Pattern, distance: Size, coil: Coil) {
+  spec belt = belt_coils(pattern, pattern.stator.slots)
+
+  require repeat_after(pattern.stator, belt, distance), belt.has(coil)
+  require 6 * pattern.stator.angle(distance) < pattern.stator.slots
+
+  claim pattern.stator.angle(distance) == 0
+
+  decreases pattern.stator.slots - exact_voltage_angle(pattern.stator, coil)
+
+  moves_add_angles(pattern.stator, coil, distance)
+  if pattern.stator.angle(distance) > 0 {
+    divisors.wraps_once(
+      exact_voltage_angle(pattern.stator, coil),
+      6 * pattern.stator.angle(distance),
+      6 * pattern.stator.slots,
+    )
+    repeats_keep_angles(pattern, distance, coil.moved(pattern.stator, distance))
+  }
+}
+
+proof fn moves_add_angles(stator: Stator, coil: Coil, distance: Size) {
+  claim exact_voltage_angle(stator, coil.moved(stator, distance))
+    == (exact_voltage_angle(stator, coil) + 6 * stator.angle(distance)) % (6 * stator.slots)
+}
+
+proof fn repeats_keep_belt_starts(pattern: Pattern, distance: Size, slot: Size) {
+  require repeat_after(pattern.stator, belt_coils(pattern, pattern.stator.slots), distance),
+    slot < pattern.stator.slots
+  claim if pattern.starts_coil(slot) and faces_first_belt(pattern.stator, slot) {
+    pattern.starts_coil((slot + distance) % pattern.stator.slots)
+  }
+
+  belt = belt_coils(pattern, pattern.stator.slots)
+  one_direction_is_in_first_belt(pattern, slot)
+  one_direction_is_in_first_belt(pattern, (slot + distance) % pattern.stator.slots)
+  forward = Coil { start: slot, direction: :forward }
+  backward = Coil { start: slot, direction: :reverse }
+  prove belt.has(forward) == is_in_first_belt(pattern, forward)
+  prove belt.has(backward) == is_in_first_belt(pattern, backward)
+}
+
+// Any starting slot is at most two phase shifts from one of phase A's, so it repeats as they do.
+proof fn repeats_keep_starts(pattern: Pattern, distance: Size, slot: Size) {
+  require repeat_after(pattern.stator, belt_coils(pattern, pattern.stator.slots), distance),
+    slot < pattern.stator.slots
+  claim if pattern.starts_coil(slot) {
+    pattern.starts_coil((slot + distance) % pattern.stator.slots)
+  }
+
+  (slots, shift) = (pattern.stator.slots, pattern.phase_shift())
+  second = (slot + shift) % slots
+  one_of_three_faces_first_belt(pattern.stator, slot, shift)
+  repeats_keep_belt_starts(pattern, distance, slot)
+  repeats_keep_belt_starts(pattern, distance, second)
+  repeats_keep_belt_starts(pattern, distance, (second + shift) % slots)
+  moves_keep_starts(pattern, slot, shift)
+  moves_keep_starts(pattern, second, shift)
+  moves_keep_starts(pattern, (slot + distance) % slots, shift)
+  moves_keep_starts(pattern, (second + distance) % slots, shift)
+  divisors.steps_commute(slot, shift, distance, slots)
+  divisors.steps_commute(second, shift, distance, slots)
+}
+
+proof fn belt_repeats_by_sections(pattern: Pattern, distance: Size) {
+  require distance <= pattern.stator.slots
+  claim repeat_after(pattern.stator, belt_coils(pattern, pattern.stator.slots), distance)
+    == divides(pattern.section_slots(), distance)
+
+  stator = pattern.stator
+  belt = belt_coils(pattern, stator.slots)
+  if divides(pattern.section_slots(), distance) {
+    prove every coil in belt { belt.has(coil.moved(stator, distance)) } by {
+      sections_are_alike(pattern, coil, distance)
+    }
+  }
+
+  if repeat_after(stator, belt, distance) {
+    first = Coil { start: 0, direction: :forward }
+    prove is_in_first_belt(pattern, first)
+    prove belt.has(first) and belt.has(first.moved(stator, distance))
+    moves_add_angles(stator, first, distance)
+    repeats_keep_angles(pattern, distance, first)
+    prove every slot in 0..stator.slots {
+      if pattern.starts_coil(slot) { pattern.starts_coil((slot + distance) % stator.slots) }
+    } by {
+      repeats_keep_starts(pattern, distance, slot)
+    }
+
+    only_sections_repeat(pattern, distance)
+  }
+}
+
+proof fn first_phase_repeats_by_sections(
+  pattern: Pattern,
+  lead: Coil,
+  coils: [Coil],
+  distance: Size,
+) {
+  require is_first_phase(pattern, lead, coils), distance <= pattern.stator.slots
+  claim repeat_after(pattern.stator, coils, distance) == divides(pattern.section_slots(), distance)
+
+  stator = pattern.stator
+  belt = belt_coils(pattern, stator.slots)
+  unsorted = dealt(pattern, lead, stator.slots)
+  is_reversed = lead.direction is :reverse
+  prove repeat_after(stator, coils, distance) == repeat_after(stator, unsorted, distance)
+  renumbering_moves_starts(pattern, lead)
+  prove every at, coil in unsorted { (belt[at].direction != coil.direction) == is_reversed } by {
+    unfold dealt(pattern, lead, stator.slots)
+  }
+
+  balance.copies_repeat_alike(stator, belt, unsorted, lead.start, is_reversed, distance)
+  belt_repeats_by_sections(pattern, distance)
+}
+
+proof fn section_is_shortest(pattern: Pattern, lead: Coil, coils: [Coil]) {
+  require is_first_phase(pattern, lead, coils)
+  claim every distance in 1..=pattern.section_slots() {
+    repeat_after(pattern.stator, coils, distance) == (distance == pattern.section_slots())
+  } by {
+    first_phase_repeats_by_sections(pattern, lead, coils, distance)
+  }
+}

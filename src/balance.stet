@@ -32,6 +32,33 @@ pub spec fn fill_core(stator: Stator, coils: [Coil]) -> Bool {
     and every slot in 0..stator.slots { sides_in(stator, coils, slot) == stator.layers }
 }
 
+// The coil's two sides lie at different angles, so they don't cancel.
+pub spec fn sides_differ(stator: Stator, coil: Coil) -> Bool {
+  end = (coil.start + stator.span) % stator.slots
+  coil.start * (stator.poles / 2) % stator.slots != end * (stator.poles / 2) % stator.slots
+}
+
+// Three phases fill the core, and are a third of a turn apart, coil for coil. This allows any
+// starting slots and directions, and not only the ones that this program would choose.
+pub spec fn is_balanced(stator: Stator, a: [Coil], b: [Coil], c: [Coil]) -> Bool {
+  fill_core(stator, a + b + c)
+    and is_third_after(stator, b, a)
+    and is_third_after(stator, c, b)
+    and any coil in a { sides_differ(stator, coil) }
+}
+
+pub proof fn only_whole_turns_cancel(stator: Stator, coil: Coil) {
+  claim sides_differ(stator, coil) == (stator.span * (stator.poles / 2) % stator.slots != 0)
+
+  pairs = stator.poles / 2
+  divisors.multiples_add(coil.start, stator.span, pairs, stator.slots)
+  divisors.wraps_once(
+    coil.start * pairs % stator.slots,
+    stator.span * pairs % stator.slots,
+    stator.slots,
+  )
+}
+
 pub proof fn ends_follow_starts(stator: Stator, coils: [Coil], slot: Int) {
   require are_on_core(stator, coils), 0 <= slot < stator.slots
   claim ends_in(stator, coils, (slot + stator.span) % stator.slots) == starts_in(coils, slot)

@@ -1,4 +1,9 @@
 // The divisibility conditions that decide whether a balanced winding exists.
+part proofs/conditions
+
+import ./balance { fill_core, is_balanced, sides_differ, sides_in, starts_in }
+import ./coil { Coil, exact_voltage_angle }
+import ./divisors { divides }
 import ./stator { Stator }
 
 pub type Refusal =
@@ -38,6 +43,13 @@ pub fn refusal(stator: Stator) -> Refusal? {
     none => are_met(stator)
   }
 
+  // The conditions before it hold, so its advice about the layers or the span isn't futile.
+  claim if not has_third_turn(stator) { result == :no_third_turn }
+  claim if result == :unpaired_slots { stator.slots % 2 == 0 }
+  claim if result == :no_voltage { stator.layers == 2 or slots_pair_off(stator) }
+
+  claim never panics
+
   if stator.slots % (3 * stator.slots.gcd(stator.pole_pairs())) != 0 { return :no_third_turn }
   if stator.layers == 1 {
     if stator.slots % 2 != 0 { return :odd_slots }
@@ -46,4 +58,16 @@ pub fn refusal(stator: Stator) -> Refusal? {
 
   if stator.angle(stator.span) == 0 { return :no_voltage }
   none
+}
+
+// A core is only turned away if no balanced winding exists.
+pub proof fn windable_cores_are_accepted(stator: Stator, a: [Coil], b: [Coil], c: [Coil]) {
+  require is_balanced(stator, a, b, c)
+  claim refusal(stator) is none
+
+  third_turn_is_needed(stator, b[0], a[0])
+  if stator.layers == 1 { pairing_is_needed(stator, a + b + c) }
+  prove every coil in a { sides_differ(stator, coil) == has_voltage(stator) } by {
+    balance.only_whole_turns_cancel(stator, coil)
+  }
 }

@@ -12,6 +12,11 @@ pub proof fn divides_sum(divisor: Int, a: Int, b: Int) {
   claim divides(divisor, a + b) and divides(divisor, a - b)
 }
 
+pub proof fn divides_remainder(divisor: Int, number: Int, modulus: Int) {
+  require modulus > 0, divides(divisor, number), divides(divisor, modulus)
+  claim divides(divisor, number % modulus)
+}
+
 pub proof fn divides_in_turn(small: Int, middle: Int, large: Int) {
   require divides(small, middle), divides(middle, large)
   claim divides(small, large)

@@ -103,3 +103,10 @@ pub fn Winding.coils(self, phase: Phase) -> [Coil] {
     :c => @c
   }
 }
+
+// Each winding is balanced in the very sense that a refusal rules out.
+pub proof fn windings_are_balanced(winding: Winding) {
+  claim balance.is_balanced(winding.stator, winding.coils(:a), winding.coils(:b), winding.coils(:c))
+
+  balance.only_whole_turns_cancel(winding.stator, winding.coils(:a)[0])
+}

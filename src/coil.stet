@@ -6,7 +6,11 @@ pub type Direction = forward | reverse
 
 pub data Coil { start: Size, direction: Direction }
 
-pub fn Coil.end(self, stator: Stator) -> Size { (@start + stator.span) % stator.slots }
+pub fn Coil.end(self, stator: Stator) -> Size {
+  claim result < stator.slots and (result - @start).floor_mod(stator.slots) == stator.span
+
+  (@start + stator.span) % stator.slots
+}
 
 // Returns the same coil, `distance` slots further around the core.
 pub fn Coil.moved(self, stator: Stator, distance: Size) -> Coil {

@@ -28,7 +28,30 @@ fn print(text: Str, exit_code: u8) -> u8 {
   exit_code
 }
 
+spec fn requested(options: Options) -> Stator {
+  Stator { slots: options.slots, poles: options.poles, span: options.span, layers: options.layers }
+}
+
 fn main() -> u8 {
+  // The report and the exit code are for the core that was asked about.
+  claim before print(text, exit_code) {
+    any cli.read<Options>(_, _, _, _, _) returned options {
+      stator = requested(options)
+      match conditions.refusal(stator) {
+        some(refusal) => exit_code == 1 and text == report.refused(stator, refusal)
+        none => exit_code == 0 and text == report.layout(Winding(stator))
+      }
+    }
+  }
+
+  // Each request is answered.
+  claim cli.read<Options> called
+  claim after cli.read<Options>(_, _, _, _, _) returned _ {
+    any print(_, _) returned exit_code { exit_code == result }
+  }
+
+  claim never panics
+
   Options { slots, poles, span, layers } = cli.read<Options>("winding") catch e {
     return cli.report(e)
   }

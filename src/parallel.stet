@@ -53,6 +53,8 @@ pub fn splits(winding: Winding) -> List<Split> {
     if is_safe(winding, split) { result.has(split) }
   }
 
+  claim never panics
+
   coil_count = winding.coils(:a).size
   var found = List<Split>()
   for groups in 1..=coil_count {

@@ -134,5 +134,8 @@ fn parallel_table(winding: Winding) -> Text {
 }
 
 pub fn layout(winding: Winding) -> Text {
+  claim never panics
+  claim terminates
+
   [summary(winding), coil_table(winding), parallel_table(winding), slot_table(winding)].join("\n")
 }

@@ -110,15 +110,82 @@ fn expect_no_circulation(stator: Stator, coils: [PrintedCoil], parallel_rows: [T
   }
 }
 
+// Returns the fewest slots that the coils can be moved by, so that each lands on one of the same
+// phase and direction.
+fn shortest_repeat(stator: Stator, coils: [PrintedCoil]) -> Int {
+  placed = Set.of(coils.map(coil => (coil.name[0], coil.slot_in - 1, coil.direction == "forward")))
+  for distance in 1..stator.slots {
+    repeats = placed.all(((letter, slot, is_forward)) => {
+      placed.has((letter, (slot + distance) % stator.slots, is_forward))
+    })
+
+    if repeats { return distance }
+  }
+
+  stator.slots
+}
+
+// Works the summary out again from the tables below it.
+fn expect_true_summary(stator: Stator, coils: [PrintedCoil], slot_rows: [Text], report: Str) {
+  Stator { slots, poles, span, .. } = stator
+  first = coils[0]
+  expect first.name == "A1" and first.slot_in == 1 and first.direction == "forward"
+
+  layers = if stator.layers == 1 { "1 layer" } else { "2 layers" }
+  in_phase = coils.count(coil => coil.name.starts_with("A"))
+  pitch = slot_rows[first.slot_out - 1].words().list()[1]
+  section = shortest_repeat(stator, coils)
+  repeats = if section == slots { "once" } else { "{slots / section} times" }
+  expect report.split_text("\n\n").first() == """
+    Balanced three-phase winding: {slots} slots, {poles} poles, span {span}, {layers}
+    Coils: {coils.size}, with {in_phase} in each phase
+    Span: slot 1 to slot {first.slot_out}, or {pitch} of an electrical turn (full pitch is 1/2)
+    Repeating section: {section} slots and {poles * section / slots} poles, {repeats} around the core
+    """
+}
+
+// Each phase's coils are numbered in one trip around the core, from its first.
+fn expect_numbered_in_order(stator: Stator, coils: [PrintedCoil]) {
+  for letter in ["A", "B", "C"] {
+    phase = coils.filter(coil => coil.name.starts_with(letter))
+    starts =
+      phase.map(coil => if coil.direction == "forward" { coil.slot_in } else { coil.slot_out })
+    expect starts.map(start => (start - starts[0]).floor_mod(stator.slots)).is_sorted()
+    expect every at, coil in phase { coil.name == "{letter}{at + 1}" }
+  }
+}
+
+fn expect_report_keeps_rules(stator: Stator) {
+  report = layout(Winding(stator))
+  coils = printed_coils(report)
+  slots = paragraph(report, "Slots")
+  expect_true_summary(stator, coils, slots[1..], report)
+  expect_balanced(stator, coils)
+  expect_numbered_in_order(stator, coils)
+  expect_slots_filled(stator, coils, slots[1..])
+  expect_exact_angles(stator, slots[1..])
+  expect_no_circulation(stator, coils, paragraph(report, "Parallel")[1..])
+}
+
 test "what's printed keeps the rules, for every request of up to 48 slots" {
   set_time_limit(120s)
-  for stator in windable(each(1..=16) * 3) {
-    report = layout(Winding(stator))
-    coils = printed_coils(report)
-    slots = paragraph(report, "Slots")
-    expect_balanced(stator, coils)
-    expect_slots_filled(stator, coils, slots[1..])
-    expect_exact_angles(stator, slots[1..])
-    expect_no_circulation(stator, coils, paragraph(report, "Parallel")[1..])
+  for stator in windable(each(1..=16) * 3) { expect_report_keeps_rules(stator) }
+}
+
+test "so does the report for a large motor, with a span from two thirds of full pitch to one slot over" {
+  set_time_limit(120s)
+  for stator in windable(each(54, 60, 72, 84, 90, 96, 108, 120, 144, 168, 180, 216)) {
+    Stator { slots, poles, span, .. } = stator
+    if poles <= 24 and 2 * slots / (3 * poles) <= span <= slots / poles + 1 {
+      expect_report_keeps_rules(stator)
+    }
+  }
+}
+
+// The coils lie as they do for fewer poles, but the summary's counts are new.
+test "so does the report for more than two poles a slot" {
+  laps = each(1, 7)
+  for stator in windable(each(1..=6) * 3) {
+    expect_report_keeps_rules(Stator { ..stator, poles: stator.poles + 2 * laps * stator.slots })
   }
 }

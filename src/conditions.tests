@@ -1,3 +1,4 @@
+import ./exact_voltages { can_be_third_apart }
 import ./phasors { Phasor, coil_voltage }
 
 expect refusal(Stator { slots: 36, poles: 4, span: 7, layers: 2 }) is none
@@ -75,6 +76,52 @@ test "a small core is refused exactly when a search of every winding finds no ba
         stator = Stator { slots, poles, span, layers }
         exists = filled.any(starts => can_be_balanced(stator, starts))
         expect (stator, refusal(stator) is none) == (stator, exists)
+      }
+    }
+  }
+}
+
+// Lays coils end to end from each slot that's still empty, until one has nowhere to end.
+fn can_fill_one_layer(slots: Int, span: Int) -> Bool {
+  var is_filled = List.filled(slots, false)
+  for first in 0..slots {
+    var start = first
+    while not is_filled[start] {
+      end = (start + span) % slots
+      if is_filled[end] { return false }
+      is_filled[start] = true
+      is_filled[end] = true
+      start = (end + span) % slots
+    }
+  }
+
+  true
+}
+
+test "laying coils end to end fills one layer whenever a search can" {
+  slots = each(2..=12)
+  for span in 1..slots {
+    found = fillings(Stator { slots, poles: 2, span, layers: 1 })
+    expect can_fill_one_layer(slots, span) == not found.is_empty()
+  }
+}
+
+// The proof is about phases that match coil for coil. This covers those that only match in total.
+test "up to 144 slots, a core is refused exactly when no circuits at all could balance it" {
+  set_time_limit(120s)
+  slots = each(2..=144)
+  can_fill = List.filled_by(slots, span => can_fill_one_layer(slots, span))
+  var by_angles = Map<List<Int>, Bool>()
+  for pairs in 1..=slots {
+    angles = Set.of(List.filled_by(slots, slot => slot * pairs % slots)).keys().sorted()
+    has_thirds = by_angles.get_or_insert_by(angles, () => can_be_third_apart(slots, angles))
+    for span in 1..slots {
+      for layers in 1..=2 {
+        stator = Stator { slots, poles: 2 * pairs, span, layers }
+        is_possible = has_thirds
+          and (layers == 2 or can_fill[span])
+          and not coil_voltage(stator, 0, span).is_zero()
+        expect (stator, refusal(stator) is none) == (stator, is_possible)
       }
     }
   }

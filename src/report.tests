@@ -1,6 +1,6 @@
 // These tests read the printed report back, as a technician would, and check the rules on that.
 import ./phasors { Phasor, coil_voltage }
-import ./samples { windable }
+import ./samples { requests, windable }
 
 data PrintedCoil { name: Text, slot_in: Int, slot_out: Int, direction: Text }
 
@@ -187,5 +187,35 @@ test "so does the report for more than two poles a slot" {
   laps = each(1, 7)
   for stator in windable(each(1..=6) * 3) {
     expect_report_keeps_rules(Stator { ..stator, poles: stator.poles + 2 * laps * stator.slots })
+  }
+}
+
+fn numbers_in(line: Str) -> List<Int> {
+  line.bytes.split_where(byte => not byte.is_digit()).filter_map(digits => digits.to_int())
+}
+
+// Checks that the line's numbers are the request's, and that its arithmetic is right.
+fn expect_failed_condition(stator: Stator, line: Str) {
+  Stator { slots, poles, span, layers } = stator
+  expect match numbers_in(line) {
+    [count, 3, again, pairs, divisor] => [count, again, pairs] == [slots, slots, poles / 2]
+      and divisor == 3 * slots.gcd(pairs)
+      and slots % divisor != 0
+    [count, 2] => layers == 1 and count == slots and slots % 2 != 0
+    [count, 2, again, reach, divisor] => layers == 1
+      and [count, again, reach] == [slots, slots, span]
+      and divisor == 2 * slots.gcd(span)
+      and slots % divisor != 0
+    [reach, pairs, count] =>
+      [reach, pairs, count] == [span, poles / 2, slots] and span * pairs % slots == 0
+    else => false
+  }
+}
+
+test "the arithmetic that a refusal shows is right, for every request of up to 72 slots" {
+  slots = each(2..=72)
+  for stator in requests(slots) {
+    refusal = conditions.refusal(stator) else continue
+    expect_failed_condition(stator, refused(stator, refusal).lines()[2])
   }
 }

@@ -2,7 +2,6 @@
 // runs.
 import ./coil { Coil, exact_voltage_angle }
 import ./stator { Stator }
-import ./divisors
 
 // Each coil of `later` is a third of a turn after the coil that has its position in `earlier`.
 pub spec fn is_third_after(stator: Stator, later: [Coil], earlier: [Coil]) -> Bool {
@@ -49,26 +48,11 @@ pub spec fn is_balanced(stator: Stator, a: [Coil], b: [Coil], c: [Coil]) -> Bool
 
 pub proof fn only_whole_turns_cancel(stator: Stator, coil: Coil) {
   claim sides_differ(stator, coil) == (stator.span * (stator.poles / 2) % stator.slots != 0)
-
-  pairs = stator.poles / 2
-  divisors.multiples_add(coil.start, stator.span, pairs, stator.slots)
-  divisors.wraps_once(
-    coil.start * pairs % stator.slots,
-    stator.span * pairs % stator.slots,
-    stator.slots,
-  )
 }
 
 pub proof fn ends_follow_starts(stator: Stator, coils: [Coil], slot: Int) {
   require are_on_core(stator, coils), 0 <= slot < stator.slots
   claim ends_in(stator, coils, (slot + stator.span) % stator.slots) == starts_in(coils, slot)
-
-  end = (slot + stator.span) % stator.slots
-  count_same(
-    coils,
-    coil => (coil.start + stator.span) % stator.slots == end,
-    coil => coil.start == slot,
-  )
 }
 
 // Each coil of `later` starts `distance` slots after the one that has its position in `earlier`.
@@ -92,8 +76,6 @@ pub proof fn starts_move_along(
   if earlier.size > 0 {
     last = earlier.size - 1
     starts_move_along(stator, later[..last], earlier[..last], distance, slot)
-    divisors.wraps_once(slot, distance, stator.slots)
-    divisors.wraps_once(earlier[last].start, distance, stator.slots)
   }
 }
 
@@ -123,13 +105,5 @@ pub proof fn copies_repeat_alike(
     every other, twin in earlier {
       (twin == coil.moved(stator, distance)) == (later[other] == later[at].moved(stator, distance))
     }
-  } by {
-    divisors.steps_commute(coil.start, shift, distance, stator.slots)
-    divisors.wraps_once(twin.start, shift, stator.slots)
-    divisors.wraps_once((coil.start + distance) % stator.slots, shift, stator.slots)
-  }
-
-  prove every at, coil in earlier {
-    earlier.has(coil.moved(stator, distance)) == later.has(later[at].moved(stator, distance))
   }
 }

@@ -67,7 +67,5 @@ pub proof fn windable_cores_are_accepted(stator: Stator, a: [Coil], b: [Coil], c
 
   third_turn_is_needed(stator, b[0], a[0])
   if stator.layers == 1 { pairing_is_needed(stator, a + b + c) }
-  prove every coil in a { sides_differ(stator, coil) == has_voltage(stator) } by {
-    balance.only_whole_turns_cancel(stator, coil)
-  }
+  prove every coil in a { sides_differ(stator, coil) == has_voltage(stator) }
 }

@@ -12,11 +12,6 @@ pub proof fn divides_sum(divisor: Int, a: Int, b: Int) {
   claim divides(divisor, a + b) and divides(divisor, a - b)
 }
 
-pub proof fn divides_remainder(divisor: Int, number: Int, modulus: Int) {
-  require modulus > 0, divides(divisor, number), divides(divisor, modulus)
-  claim divides(divisor, number % modulus)
-}
-
 pub proof fn divides_in_turn(small: Int, middle: Int, large: Int) {
   require divides(small, middle), divides(middle, large)
   claim divides(small, large)
@@ -64,21 +59,14 @@ pub proof fn multiples_add(a: Int, b: Int, factor: Int, modulus: Int) {
     == (a * factor % modulus + b * factor % modulus) % modulus
 }
 
-proof fn euclid_step(a: Int, b: Int) {
-  require 0 <= a <= Int.max_value(), 0 < b <= Int.max_value()
-  claim a.gcd(b) == b.gcd(a % b)
-}
-
 pub proof fn divides_gcd_multiple(divisor: Int, a: Int, b: Int, factor: Int) {
   require 0 < a <= Int.max_value(), 0 <= b <= Int.max_value()
   require divides(divisor, a * factor), divides(divisor, b * factor)
   claim divides(divisor, a.gcd(b) * factor)
   decreases b
 
-  if b > 0 {
-    euclid_step(a, b)
-    divides_gcd_multiple(divisor, b, a % b, factor)
-  }
+  // This follows Euclid's algorithm.
+  if b > 0 { divides_gcd_multiple(divisor, b, a % b, factor) }
 }
 
 pub proof fn gcd_leaves_no_common_factor(a: Int, b: Int, factor: Int) {
@@ -86,8 +74,6 @@ pub proof fn gcd_leaves_no_common_factor(a: Int, b: Int, factor: Int) {
   claim not (divides(factor, a / a.gcd(b)) and divides(factor, b / a.gcd(b)))
 
   common = a.gcd(b)
-  common_factor_cancels(factor, a / common, common)
-  common_factor_cancels(factor, b / common, common)
   if divides(factor, a / common) and divides(factor, b / common) {
     divides_gcd_multiple(factor * common, a, b, 1)
   }

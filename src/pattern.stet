@@ -89,8 +89,6 @@ pub proof fn starts_fill_slots(pattern: Pattern, slot: Size) {
   if pattern.starts is :slot_blocks(width) { blocks_alternate(slot, slot + stator.span, width) }
   if pattern.starts is :belt_blocks(width) {
     places_are_evenly_stepped(stator, slot)
-    places_are_evenly_stepped(stator, slot + stator.span)
-    divisors.divides_in_turn(2, 2 * width, places_per_belt(stator))
     place_step_is_odd(stator)
     places_alternate(slot, stator.span, place_step(stator), places_per_belt(stator), width)
   }

@@ -19,9 +19,6 @@ proof fn moves_keep_starts(pattern: Pattern, slot: Size, distance: Size) {
   claim pattern.starts_coil((slot + distance) % pattern.stator.slots) == pattern.starts_coil(slot)
 
   slots = pattern.stator.slots
-  laps = (slot + distance) / slots
-  divisors.divides_product(pattern.period(), slots, laps)
-  divisors.divides_sum(pattern.period(), distance, slots * laps)
   starts_repeat(pattern, (slot + distance) % slots, slot)
 }
 
@@ -33,12 +30,8 @@ proof fn sections_are_alike(pattern: Pattern, coil: Coil, distance: Int) {
     == is_in_first_belt(pattern, coil)
 
   (stator, section) = (pattern.stator, pattern.section_slots())
-  divisors.divides_product(stator.slots, section * (stator.poles / 2), distance / section)
   sections_are_in_step(stator, coil, distance)
-  divisors.divides_in_turn(pattern.period(), section, distance)
   moves_keep_starts(pattern, coil.start, distance)
-  unfold is_in_first_belt(pattern, coil)
-  unfold is_in_first_belt(pattern, coil.moved(stator, distance))
 }
 
 proof fn belt_repeats(pattern: Pattern, done: Int, more: Int) {
@@ -123,9 +116,6 @@ proof fn one_of_three_faces_first_belt(stator: Stator, slot: Int, shift: Int) {
   divisors.multiples_add(next, shift, stator.poles / 2, stator.slots)
   divisors.wraps_once(slot * (stator.poles / 2) % stator.slots, stator.slots / 3, stator.slots)
   divisors.wraps_once(next * (stator.poles / 2) % stator.slots, stator.slots / 3, stator.slots)
-  unfold faces_first_belt(stator, slot)
-  unfold faces_first_belt(stator, next)
-  unfold faces_first_belt(stator, (next + shift) % stator.slots)
 }
 
 proof fn one_direction_is_in_first_belt(pattern: Pattern, start: Size) {
@@ -138,8 +128,6 @@ proof fn one_direction_is_in_first_belt(pattern: Pattern, start: Size) {
   prove faces_first_belt(stator, start)
     == (forward.voltage_angle(stator) < stator.slots
       or backward.voltage_angle(stator) < stator.slots)
-  unfold is_in_first_belt(pattern, forward)
-  unfold is_in_first_belt(pattern, backward)
 }
 
 proof fn belt_starts(pattern: Pattern, end: Size, slot: Size) {
@@ -163,8 +151,6 @@ proof fn renumbering_moves_starts(pattern: Pattern, lead: Coil) {
     start = relative_to(stator, coil, lead).start
     start < stator.slots and coil.start == (start + lead.start) % stator.slots
   }
-
-  unfold dealt(pattern, lead, stator.slots)
 }
 
 proof fn first_phase_starts(pattern: Pattern, lead: Coil, coils: [Coil], slot: Int) {
@@ -176,7 +162,6 @@ proof fn first_phase_starts(pattern: Pattern, lead: Coil, coils: [Coil], slot: I
 
   stator = pattern.stator
   unsorted = dealt(pattern, lead, stator.slots)
-  prove starts_in(coils, slot) == starts_in(unsorted, slot)
   renumbering_moves_starts(pattern, lead)
   balance.starts_move_along(stator, belt_coils(pattern, stator.slots), unsorted, lead.start, slot)
   belt_starts(pattern, stator.slots, (slot + lead.start) % stator.slots)
@@ -202,12 +187,14 @@ pub proof fn first_phase_takes_one_of_three(
   slots = pattern.stator.slots
   next = (slot + shift) % slots
   original = (slot + lead.start) % slots
+
   first_phase_starts(pattern, lead, coils, slot)
-  first_phase_starts(pattern, lead, coils, next)
-  first_phase_starts(pattern, lead, coils, (next + shift) % slots)
+  first_phase_starts(pattern, lead, coils, next)                    // The same for the second slot,
+  first_phase_starts(pattern, lead, coils, (next + shift) % slots)  // and for the third.
+
+  // Before they were renumbered, the three slots were a phase shift apart too.
   divisors.steps_commute(slot, shift, lead.start, slots)
   divisors.steps_commute(next, shift, lead.start, slots)
   moves_keep_starts(pattern, original, shift)
-  moves_keep_starts(pattern, (original + shift) % slots, shift)
   one_of_three_faces_first_belt(pattern.stator, original, shift)
 }

@@ -15,15 +15,10 @@ spec fn suits(stator: Stator, starts: Starts) -> Bool {
   }
 }
 
-proof fn odd_blocks(span: Int, width: Int) {
-  require span > 0, divides(width, span), not divides(2 * width, span)
-  claim span % (2 * width) == width
-}
-
 proof fn belt_blocks_suit(span: Int, places: Int) {
   require 1 <= span <= 1 << 48, 1 <= places <= 1 << 48
 
-  width = span.gcd(places)
+  spec width = span.gcd(places)
 
   require places / width % 2 == 0
 
@@ -31,33 +26,17 @@ proof fn belt_blocks_suit(span: Int, places: Int) {
 
   prove divides(2 * width, places)
   prove not divides(2 * width, width)
-  odd_blocks(span, width)
 }
 
 proof fn slot_blocks_suit(slots: Int, span: Int, odd: Int) {
   require 1 <= span < slots <= 1 << 48, divides(2 * slots.gcd(span), slots)
   require divides(odd, span / even_part(span)), divides(odd, slots)
 
-  width = even_part(span) * odd
+  spec width = even_part(span) * odd
   claim divides(2 * width, slots) and span % (2 * width) == width
 
-  twos = even_part(span)
-  common = slots.gcd(span)
   prove odd % 2 == 1
-  divisors.common_factor_cancels(odd, span / twos, twos)
-  divisors.common_factor_cancels(2 * odd, span / twos, twos)
-  odd_blocks(span, width)
-  unfold even_part(span)
   doubling_divides(slots, span, odd, span.trailing_zeros())
-}
-
-proof fn double_divides(slots: Int, span: Int, divisor: Int) {
-  require 1 <= span < slots <= 1 << 48, divides(2 * slots.gcd(span), slots)
-  require divides(divisor, slots), divides(divisor, span)
-  claim divides(2 * divisor, slots)
-
-  divisors.common_factor_cancels(divisor, slots.gcd(span), 2)
-  divisors.divides_in_turn(2 * divisor, 2 * slots.gcd(span), slots)
 }
 
 // If the slots pair off, they have more factors of two than the span has.
@@ -67,14 +46,7 @@ proof fn doubling_divides(slots: Int, span: Int, base: Int, times: Int) {
   claim divides(2 * ((1 << times) * base), slots)
   decreases times
 
-  if times > 0 {
-    half = (1 << (times - 1)) * base
-    prove (1 << times) * base == 2 * half
-    divisors.divides_in_turn(half, 2 * half, span)
-    doubling_divides(slots, span, base, times - 1)
-  }
-
-  double_divides(slots, span, (1 << times) * base)
+  if times > 0 { doubling_divides(slots, span, base, times - 1) }
 }
 
 // Each slot's place in its belt is this many after the last slot's.
@@ -103,7 +75,6 @@ proof fn place_step_is_odd(stator: Stator) {
   require divides(2, places_per_belt(stator))
   claim place_step(stator) % 2 == 1
 
-  unfold place_step(stator)
   divisors.gcd_leaves_no_common_factor(stator.slots, 6 * stator.angle(1), 2)
 }
 
@@ -117,8 +88,6 @@ proof fn blocks_alternate(a: Int, b: Int, width: Int) {
   claim (a / width % 2 == 0) != (b / width % 2 == 0)
 
   divisors.same_remainder(2 * width, b, a + width)
-  block_parity(a + width, width)
-  block_parity(b, width)
 }
 
 proof fn places_alternate(slot: Int, span: Int, step: Int, places: Int, width: Int) {
@@ -130,11 +99,6 @@ proof fn places_alternate(slot: Int, span: Int, step: Int, places: Int, width: I
     span % (2 * width) == width
   claim (slot * step % places / width % 2 == 0) != ((slot + span) * step % places / width % 2 == 0)
 
-  prove divides(2 * width, span * step - width)
-
-  laps = (slot + span) * step / places - slot * step / places
-  divisors.divides_product(2 * width, places, laps)
-  divisors.divides_sum(2 * width, span * step - width, places * laps)
   blocks_alternate(slot * step % places, (slot + span) * step % places, width)
 }
 
@@ -143,8 +107,6 @@ proof fn blocks_repeat(a: Int, b: Int, width: Int) {
   claim (a / width % 2 == 0) == (b / width % 2 == 0)
 
   divisors.same_remainder(2 * width, a, b)
-  block_parity(a, width)
-  block_parity(b, width)
 }
 
 proof fn places_repeat(stator: Stator, slot: Size, other: Size) {
@@ -153,11 +115,10 @@ proof fn places_repeat(stator: Stator, slot: Size, other: Size) {
 
   step = place_step(stator)
   places_are_evenly_stepped(stator, slot)
-  places_are_evenly_stepped(stator, other)
-  divisors.divides_product(places_per_belt(stator), slot - other, step)
   divisors.same_remainder(places_per_belt(stator), slot * step, other * step)
 }
 
+// If the first condition holds, 3 doesn't divide `place_step`.
 proof fn spacing_has_a_spare_three(slots: Int, pairs: Int) {
   require 1 <= slots <= 1 << 48, 1 <= pairs <= Int.max_value(), divides(3 * slots.gcd(pairs), slots)
   claim not divides(3, 6 * (pairs % slots) / slots.gcd(6 * (pairs % slots)))
@@ -165,15 +126,10 @@ proof fn spacing_has_a_spare_three(slots: Int, pairs: Int) {
   common = slots.gcd(pairs)
   angle = pairs % slots
   spacing = slots.gcd(6 * angle)
-  prove divides(common, angle)
-  divisors.divides_product(common, angle, 2)
   divisors.common_factor_cancels(common, 2 * angle, 3)
   divisors.divides_gcd_multiple(3 * common, slots, 6 * angle, 1)
   if divides(3, 6 * angle / spacing) {
     prove divides(spacing, 2 * angle)
-    divisors.divides_product(spacing, slots, 2)
-    divisors.divides_product(spacing, slots, 2 * (pairs / slots))
-    divisors.divides_sum(spacing, 2 * angle, slots * (2 * (pairs / slots)))
     divisors.divides_gcd_multiple(spacing, slots, pairs, 2)
     divisors.divides_in_turn(3 * common, spacing, 2 * common)
   }
@@ -192,9 +148,7 @@ proof fn thirds_make_one_third(angle: Int, thirds: Int, turn: Int) {
   claim 3 * (thirds % 3 * angle % turn) == turn
 
   turns = thirds % 3 * thirds / 3
-  prove thirds % 3 * thirds == 3 * turns + 1 by { cases thirds % 3 }
-  prove 3 * (thirds % 3 * angle) == 3 * (turns * turn) + turn
-  division_is_unique(thirds % 3 * angle, turn, turns, turn / 3)
+  prove thirds % 3 * thirds == 3 * turns + 1
 }
 
 // Every pattern repeats after this many slots.
@@ -230,9 +184,6 @@ spec fn long_phase_shift(stator: Stator) -> Int {
 proof fn sections_keep_angles(distance: Int, section: Int, pairs: Int, slots: Int) {
   require distance >= 0, section > 0, pairs >= 0, divides(slots, section * pairs)
   claim distance % section * pairs % slots == distance * (pairs % slots) % slots
-
-  divisors.divides_product(slots, section * pairs, distance / section)
-  divisors.same_remainder(slots, distance * pairs, distance % section * pairs)
 }
 
 // A distance at which the search in `phase_shift` would stop.
@@ -258,21 +209,15 @@ proof fn blocks_repeat_no_sooner(width: Int, slots: Int, distance: Int) {
   claim divides(2 * width, distance)
 
   last = width - 1 + distance
-  divisors.divides_product(2 * width, slots, distance / slots)
-  divisors.divides_product(2 * width, slots, last / slots)
   blocks_repeat(distance, distance % slots, width)
   blocks_repeat(last, last % slots, width)
   block_parity(distance, width)
-  block_parity(last, width)
 }
 
 proof fn whole_turns_keep_places(stator: Stator, distance: Size) {
   require stator.angle(distance) == 0
   claim divides(places_per_belt(stator), distance)
 
-  prove divides(stator.slots, stator.angle(1) * distance)
-
-  divisors.divides_product(stator.slots, stator.angle(1) * distance, 6)
   divisors.divides_gcd_multiple(stator.slots, stator.slots, 6 * stator.angle(1), distance)
   divisors.common_factor_cancels(places_per_belt(stator), distance, place_spacing(stator))
 }
@@ -285,7 +230,6 @@ proof fn section_divides(slots: Int, pairs: Int, period: Int, distance: Int) {
 
   count = slots.gcd(pairs).gcd(slots / period)
   divisors.divides_gcd_multiple(slots, slots, pairs, distance)
-  divisors.common_factor_cancels(period, distance, slots / period)
   divisors.divides_gcd_multiple(slots, slots.gcd(pairs), slots / period, distance)
   divisors.common_factor_cancels(slots / count, distance, count)
 }

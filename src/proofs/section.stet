@@ -35,13 +35,8 @@ proof fn repeats_keep_belt_starts(pattern: Pattern, distance: Size, slot: Size) 
     pattern.starts_coil((slot + distance) % pattern.stator.slots)
   }
 
-  belt = belt_coils(pattern, pattern.stator.slots)
   one_direction_is_in_first_belt(pattern, slot)
   one_direction_is_in_first_belt(pattern, (slot + distance) % pattern.stator.slots)
-  forward = Coil { start: slot, direction: :forward }
-  backward = Coil { start: slot, direction: :reverse }
-  prove belt.has(forward) == is_in_first_belt(pattern, forward)
-  prove belt.has(backward) == is_in_first_belt(pattern, backward)
 }
 
 // Any starting slot is at most two phase shifts from one of phase A's, so it repeats as they do.
@@ -57,11 +52,8 @@ proof fn repeats_keep_starts(pattern: Pattern, distance: Size, slot: Size) {
   one_of_three_faces_first_belt(pattern.stator, slot, shift)
   repeats_keep_belt_starts(pattern, distance, slot)
   repeats_keep_belt_starts(pattern, distance, second)
-  repeats_keep_belt_starts(pattern, distance, (second + shift) % slots)
+  repeats_keep_belt_starts(pattern, distance, (second + shift) % slots)  // The third of the three.
   moves_keep_starts(pattern, slot, shift)
-  moves_keep_starts(pattern, second, shift)
-  moves_keep_starts(pattern, (slot + distance) % slots, shift)
-  moves_keep_starts(pattern, (second + distance) % slots, shift)
   divisors.steps_commute(slot, shift, distance, slots)
   divisors.steps_commute(second, shift, distance, slots)
 }
@@ -110,9 +102,7 @@ proof fn first_phase_repeats_by_sections(
   is_reversed = lead.direction is :reverse
   prove repeat_after(stator, coils, distance) == repeat_after(stator, unsorted, distance)
   renumbering_moves_starts(pattern, lead)
-  prove every at, coil in unsorted { (belt[at].direction != coil.direction) == is_reversed } by {
-    unfold dealt(pattern, lead, stator.slots)
-  }
+  prove every at, coil in unsorted { (belt[at].direction != coil.direction) == is_reversed }
 
   balance.copies_repeat_alike(stator, belt, unsorted, lead.start, is_reversed, distance)
   belt_repeats_by_sections(pattern, distance)

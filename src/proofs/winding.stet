@@ -18,7 +18,6 @@ proof fn pattern_fills_slot(pattern: Pattern, offset: Size, coils: [Coil], slot:
   balance.ends_follow_starts(pattern.stator, coils, back)
   divisors.steps_commute(back, span, offset, slots)
   starts_fill_slots(pattern, start)
-  divisors.divides_product(pattern.period(), slots, (start + span) / slots)
   starts_repeat(pattern, start + span, (start + span) % slots)
 }
 

@@ -65,25 +65,45 @@ A balanced winding isn't always a good one. The command doesn't judge a span tha
 pitch, harmonics, noise or magnetic pull.
 
 ## How sure it is
-**Proved,** for every winding that it lays out:
+**Proved,** for any number of slots and poles:
+- A request that meets the conditions always gets a winding, and any other gets a refusal. The
+  program never stops on an error of its own, as long as memory lasts.
+- Every slot holds exactly the requested number of coil sides, with every coil at the requested span.
 - The three phases have the same number of coils. Each coil of B is exactly a third of an electrical
   turn after its twin in A, and each coil of C the same after its twin in B.
 - A phase's coils can't cancel each other, and nor can the two sides of a coil.
 - Groups that are offered in parallel have the same voltages, coil for coil, and are one arrangement
   repeated evenly around the core.
+- The winding repeats after its repeating section, with the same phases and directions, and doesn't
+  repeat any sooner.
 - Each slot's angle is worked out exactly.
+- A refusal names the first condition that fails. No choice of slots and directions could then fill
+  the core with three phases that have a voltage and are a third of a turn apart, coil for coil.
 
-It's also proved that the condition named in a refusal really fails.
+src/balance.stet defines the words that these claims use, and the longer arguments are in
+src/proofs/. Each run also counts the coil sides in every slot, though that check is proved to pass.
 
-**Checked on every run:** each slot holds exactly the requested number of coil sides. The check is
-proved never to pass a wrong count, and the program stops without printing if it fails.
+**Where the proofs stop:**
+- They begin once the command line has been read, and end at the coils, groups and section that the
+  report is written from. They don't cover the report's text, or writing it out.
+- The proof about refusals leaves out phases that match only in their total voltage, and not coil for
+  coil. Nothing here, proved or tested, is about coils of mixed spans.
+- A coil's voltage is taken to be an angle of the main wave. That groups which lie alike have equal
+  inductances isn't proved.
+- They set no limit on time or memory.
 
 **Only tested:**
-- A request that meets the conditions always gets a winding. Every one up to 96 slots is tried, for
-  pole counts up to twice the slots, along with a sample of larger ones.
-- No balanced winding exists when it refuses. A search of every possible winding agrees up to 12
-  slots.
-- The printed text matches the winding. Reports up to 48 slots are read back, and checked for slot
-  contents, spans, angles, balance, and the voltages and inductances of parallel groups.
-- The repeating section, the textbook winding factors and path counts, and that no other way to wind
-  one layer has a higher voltage (up to 48 slots).
+- A refused core can't be balanced in total voltage either. Every request up to 144 slots is checked
+  against an exact model of the voltages that any circuit can have, and up to 12 slots against a
+  search of every winding.
+- The printed text matches the winding. Reports are read back for every request up to 48 slots, and
+  for twelve larger cores up to 216 slots, with up to 24 poles and the usual spans. They're checked for
+  their summary lines, coil numbers, slot contents, spans, angles, balance, and the voltages and
+  inductances of parallel groups.
+- The arithmetic that a refusal prints is right, for every request up to 72 slots.
+- The textbook winding factors and path counts, and that no other way to wind one layer has a higher
+  voltage (up to 48 slots).
+- Mistakes in the command line, lost output and the exit codes.
+
+In these tests, "every request" means every span, both layer counts, and up to two poles a slot. The
+angles start again after that.

@@ -99,6 +99,13 @@ test "lays out one layer" with scenarios {
     """)
 }
 
+test "a span of three poles isn't shown as full pitch" with scenarios {
+  with_tool(() => {
+    expect run_command("--slots 36 --poles 12 --span 9 --layers 2").stdout.lines()[2]
+      == "Span: slot 1 to slot 10, or 3/2 of an electrical turn (full pitch is 1/2)"
+  })
+}
+
 test "refuses a core whose phases can't be a third of a turn apart" with scenarios {
   expect_output("--slots 24 --poles 6 --span 4 --layers 2", 1, """
     No balanced three-phase winding: 24 slots, 6 poles, span 4, 2 layers

@@ -16,7 +16,9 @@ pub fn Phasor.turned(self, turns: F64) -> Phasor {
 }
 
 fn slot_voltage(stator: Stator, slot: Int) -> Phasor {
-  Phasor { x: 1.0 }.turned(F64(slot) * F64(stator.poles) / 2.0 / F64(stator.slots))
+  // Two more poles a slot add a whole turn to each step, and a float can't hold a huge count.
+  poles = stator.poles % (2 * stator.slots)
+  Phasor { x: 1.0 }.turned(F64(slot) * F64(poles) / 2.0 / F64(stator.slots))
 }
 
 pub fn coil_voltage(stator: Stator, slot_in: Int, slot_out: Int) -> Phasor {

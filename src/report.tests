@@ -1,6 +1,7 @@
 // These tests read the printed report back, as a technician would, and check the rules on that.
 import ./phasors { Phasor, coil_voltage }
 import ./samples { requests, windable }
+import ./stator { LayerCount, PoleCount }
 
 data PrintedCoil { name: Text, slot_in: Int, slot_out: Int, direction: Text }
 
@@ -62,7 +63,7 @@ fn expect_exact_angles(stator: Stator, slot_rows: [Text]) {
     (numerator, denominator) = (number(above), number(below else "1"))
     expect number(label) == slot + 1
     expect numerator.gcd(denominator) == 1
-    expect numerator * stator.slots == slot * stator.poles / 2 % stator.slots * denominator
+    expect numerator * stator.slots == i128(slot) * stator.poles / 2 % stator.slots * denominator
   }
 }
 
@@ -125,22 +126,31 @@ fn shortest_repeat(stator: Stator, coils: [PrintedCoil]) -> Int {
   stator.slots
 }
 
-// Works the summary out again from the tables below it.
-fn expect_true_summary(stator: Stator, coils: [PrintedCoil], slot_rows: [Text], report: Str) {
+// A trip around the core is a turn for each pole pair, and a span covers its share of that trip.
+fn turns_in_span(stator: Stator) -> Text {
+  common = stator.span.gcd(stator.slots)
+  (part, whole) = (stator.span / common, stator.slots / common)
+  canceled = whole.gcd(stator.poles / 2)
+  "{i128(part) * (stator.poles / 2 / canceled)}/{whole / canceled}"
+}
+
+// Works the summary out again from the request, and the tables below it.
+fn expect_true_summary(stator: Stator, coils: [PrintedCoil], report: Str) {
   Stator { slots, poles, span, .. } = stator
   first = coils[0]
   expect first.name == "A1" and first.slot_in == 1 and first.direction == "forward"
 
   layers = if stator.layers == 1 { "1 layer" } else { "2 layers" }
   in_phase = coils.count(coil => coil.name.starts_with("A"))
-  pitch = slot_rows[first.slot_out - 1].words().list()[1]
+  pitch = turns_in_span(stator)
   section = shortest_repeat(stator, coils)
+  section_poles = i128(poles) * section / slots
   repeats = if section == slots { "once" } else { "{slots / section} times" }
   expect report.split_text("\n\n").first() == """
     Balanced three-phase winding: {slots} slots, {poles} poles, span {span}, {layers}
     Coils: {coils.size}, with {in_phase} in each phase
     Span: slot 1 to slot {first.slot_out}, or {pitch} of an electrical turn (full pitch is 1/2)
-    Repeating section: {section} slots and {poles * section / slots} poles, {repeats} around the core
+    Repeating section: {section} slots and {section_poles} poles, {repeats} around the core
     """
 }
 
@@ -159,7 +169,7 @@ fn expect_report_keeps_rules(stator: Stator) {
   report = layout(Winding(stator))
   coils = printed_coils(report)
   slots = paragraph(report, "Slots")
-  expect_true_summary(stator, coils, slots[1..], report)
+  expect_true_summary(stator, coils, report)
   expect_balanced(stator, coils)
   expect_numbered_in_order(stator, coils)
   expect_slots_filled(stator, coils, slots[1..])
@@ -188,6 +198,21 @@ test "so does the report for more than two poles a slot" {
   for stator in windable(each(1..=6) * 3) {
     expect_report_keeps_rules(Stator { ..stator, poles: stator.poles + 2 * laps * stator.slots })
   }
+}
+
+test "so does the report for any pole count" (
+  size: u8,
+  poles: PoleCount,
+  reach: u8,
+  layers: LayerCount,
+) {
+  slots = 3 * (1 + Int(size) % 24)
+  stator = Stator { slots, poles, span: 1 + Int(reach) % (slots - 1), layers }
+  if conditions.refusal(stator) is none { expect_report_keeps_rules(stator) }
+}
+
+test "so does the report where span x pole pairs doesn't fit in 64 bits" {
+  expect_report_keeps_rules(Stator { slots: 9, poles: Int.max_value() - 3, span: 8, layers: 2 })
 }
 
 fn numbers_in(line: Str) -> List<Int> {

@@ -33,6 +33,7 @@
   offered 2 paths and not 4.
 - The repeating section is the shortest that repeats with the same directions. With one layer, it may
   be longer than slots / gcd(slots, pole pairs).
-- The summary gives a span's angle without its whole turns, so a span of 3/2 turns is shown as 1/2.
+- The summary gives all of a span's angle, so a span of three poles is 3/2 of a turn. The slot table
+  leaves out whole turns.
 - The only limit on slots is 2^48, the most that a list holds. Time and memory grow with the slot
   count, and a million slots take a few seconds and about 300 MB.

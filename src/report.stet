@@ -6,17 +6,18 @@ import ./stator { Stator }
 import ./winding { Phase, Winding }
 
 // Writes a fraction in its lowest terms.
-fn fraction(numerator: Size, denominator: Size) -> Text {
+fn fraction(numerator: i128, denominator: Size) -> Text {
   require denominator > 0
 
   if numerator == 0 { return "0" }
-  divisor = numerator.gcd(denominator)
+  divisor = denominator.gcd(Int(numerator % denominator))
   "{numerator / divisor}/{denominator / divisor}"
 }
 
 expect fraction(0, 12) == "0"
 expect fraction(5, 12) == "5/12"
 expect fraction(8, 12) == "2/3"
+expect fraction(18, 12) == "3/2"
 
 fn heading(stator: Stator) -> Text {
   "{stator.slots} slots, {stator.poles} poles, span {stator.span}, "
@@ -58,7 +59,7 @@ pub fn refused(stator: Stator, refusal: Refusal) -> Text {
 fn summary(winding: Winding) -> Text {
   stator = winding.stator
   coils = winding.coils(:a).size
-  pitch = fraction(stator.angle(stator.span), stator.slots)
+  pitch = fraction(i128(stator.span) * stator.pole_pairs(), stator.slots)
   count = winding.section_count
   section = "{stator.slots / count} slots and {stator.poles / count} poles"
   repeats = if count == 1 { "once" } else { "{count} times" }

@@ -15,8 +15,8 @@ pub data Stator { slots: SlotCount, poles: PoleCount, span: Span, layers: LayerC
 // This is also the number of electrical turns in one trip around the core.
 pub fn Stator.pole_pairs(self) -> Int { @poles / 2 }
 
-// Returns the angle, in steps, between two slots that are `distance` apart. It's also the angle of
-// the slot that has that number.
+// Returns the angle, in steps and without its whole turns, between two slots that are `distance`
+// apart. It's also the angle of the slot that has that number.
 pub fn Stator.angle(self, distance: Size) -> Size {
   claim result == distance * (@poles / 2) % @slots
 

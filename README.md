@@ -71,7 +71,8 @@ pitch, harmonics, noise or magnetic pull.
 - Every slot holds exactly the requested number of coil sides, with every coil at the requested span.
 - The three phases have the same number of coils. Each coil of B is exactly a third of an electrical
   turn after its twin in A, and each coil of C the same after its twin in B.
-- A phase's coils can't cancel each other, and nor can the two sides of a coil.
+- A phase's coils all pull the same way: any two are less than a sixth of an electrical turn apart.
+  The two sides of a coil never cancel.
 - Groups that are offered in parallel have the same voltages, coil for coil, and are one arrangement
   repeated evenly around the core.
 - The winding repeats after its repeating section, with the same phases and directions, and doesn't

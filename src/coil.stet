@@ -37,8 +37,9 @@ pub fn Coil.voltage_angle(self, stator: Stator) -> Int {
   (6 * stator.angle(@start) + half_turns * 3 * stator.slots) % (6 * stator.slots)
 }
 
-// Whether a coil's voltage is less than a sixth of a turn from angle 0, on either side.
-pub spec fn is_near_zero(stator: Stator, coil: Coil) -> Bool {
-  angle = exact_voltage_angle(stator, coil)
+// Whether two coils' voltages are less than a sixth of a turn apart, either way.
+pub spec fn pull_together(stator: Stator, one: Coil, other: Coil) -> Bool {
+  difference = exact_voltage_angle(stator, one) - exact_voltage_angle(stator, other)
+  angle = difference.floor_mod(6 * stator.slots)
   angle < stator.slots or angle > 5 * stator.slots
 }

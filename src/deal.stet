@@ -2,7 +2,7 @@
 part proofs/deal, proofs/section
 
 import ./balance { are_on_core, repeat_after, start_after, starts_in }
-import ./coil { Coil, Direction, exact_voltage_angle, is_near_zero }
+import ./coil { Coil, Direction, exact_voltage_angle, pull_together }
 import ./divisors { divides }
 import ./pattern { Pattern, only_sections_repeat, starts_repeat }
 import ./stator { Stator }
@@ -98,7 +98,11 @@ pub spec fn is_first_phase(pattern: Pattern, lead: Coil, coils: [Coil]) -> Bool 
 
 // Returns phase A's coils in order around the core. The first is a forward coil in slot 0.
 pub fn first_phase(pattern: Pattern) -> List<Coil> {
-  claim every coil in result { is_near_zero(pattern.stator, coil) }
+  claim result.has(Coil { start: 0, direction: :forward })
+  claim every one in result {
+    every other in result { pull_together(pattern.stator, one, other) }
+  }
+
   claim are_on_core(pattern.stator, result)
   claim any lead: Coil { is_first_phase(pattern, lead, result) }
   claim every distance in 1..=pattern.section_slots() {
@@ -128,7 +132,7 @@ pub fn first_phase(pattern: Pattern) -> List<Coil> {
 
   coils.sort_by_int(coil => coil.start)
   proof renumbering_moves_starts(pattern, lead)
-  proof one_belt_is_near_zero(pattern, lead, coils)
+  proof one_belt_pulls_together(pattern, lead, coils)
   proof section_is_shortest(pattern, lead, coils)
   coils
 }

@@ -4,7 +4,7 @@ part proofs/winding
 import ./balance {
   are_on_core, fill_core, is_third_after, repeat_after, sides_in, start_after, starts_in,
 }
-import ./coil { Coil, is_near_zero }
+import ./coil { Coil, pull_together }
 import ./conditions
 import ./deal
 import ./divisors { divides, step_back }
@@ -31,7 +31,10 @@ pub type Winding {
 
   // A phase's voltage can't cancel: it has coils, they all pull the same way, and a coil's two
   // sides are never at one angle.
-  claim @coils(:a).size > 0 and every coil in @coils(:a) { is_near_zero(@stator, coil) }
+  claim @coils(:a).has(Coil { start: 0, direction: :forward })
+  claim every one in @coils(:a) {
+    every other in @coils(:a) { pull_together(@stator, one, other) }
+  }
   claim @stator.span * (@stator.poles / 2) % @stator.slots != 0
 
   // Every slot holds exactly the requested number of coil sides.

@@ -81,13 +81,40 @@ spec fn dealt_in_section(pattern: Pattern, lead: Coil, section: Int, slots: Int)
     .map(coil => relative_to(pattern.stator, coil, lead))
 }
 
-proof fn one_belt_is_near_zero(pattern: Pattern, lead: Coil, coils: [Coil]) {
+proof fn belt_stays_narrow(one: Int, other: Int, lead: Int, belt: Int) {
+  require 0 <= one < belt, 0 <= other < belt, 0 <= lead < belt
+
+  spec turn = 6 * belt
+  spec apart = ((one - lead).floor_mod(turn) - (other - lead).floor_mod(turn)).floor_mod(turn)
+  claim apart < belt or apart > 5 * belt
+
+  prove (one - lead).floor_mod(6 * belt)
+    == if one < lead { one - lead + 6 * belt } else { one - lead }
+  prove (other - lead).floor_mod(6 * belt)
+    == if other < lead { other - lead + 6 * belt } else { other - lead }
+}
+
+proof fn one_belt_pulls_together(pattern: Pattern, lead: Coil, coils: [Coil]) {
   require is_first_phase(pattern, lead, coils)
-  claim every coil in coils { is_near_zero(pattern.stator, coil) }
+  claim coils.has(Coil { start: 0, direction: :forward })
+  claim every one in coils {
+    every other in coils { pull_together(pattern.stator, one, other) }
+  }
 
   stator = pattern.stator
-  prove every coil in belt_coils(pattern, stator.slots) {
-    is_near_zero(stator, relative_to(stator, coil, lead))
+  belt = belt_coils(pattern, stator.slots)
+  prove relative_to(stator, lead, lead) == Coil { start: 0, direction: :forward }
+  prove every one in belt {
+    every other in belt {
+      pull_together(stator, relative_to(stator, one, lead), relative_to(stator, other, lead))
+    }
+  } by {
+    belt_stays_narrow(
+      exact_voltage_angle(stator, one),
+      exact_voltage_angle(stator, other),
+      exact_voltage_angle(stator, lead),
+      stator.slots,
+    )
   }
 
   unfold dealt(pattern, lead, stator.slots)

@@ -69,6 +69,7 @@ pitch, harmonics, noise or magnetic pull.
 - A request that meets the conditions always gets a winding, and any other gets a refusal. The
   program never stops on an error of its own, as long as memory lasts.
 - Every slot holds exactly the requested number of coil sides, with every coil at the requested span.
+  With two layers, one side is in its top and the other in its bottom.
 - The three phases have the same number of coils. Each coil of B is exactly a third of an electrical
   turn after its twin in A, and each coil of C the same after its twin in B.
 - A phase's coils all pull the same way: any two are less than a sixth of an electrical turn apart.

@@ -31,6 +31,11 @@ pub spec fn fill_core(stator: Stator, coils: [Coil]) -> Bool {
     and every slot in 0..stator.slots { sides_in(stator, coils, slot) == stator.layers }
 }
 
+// With two layers, a coil starts in the top of its slot, and a slot has only one top.
+pub spec fn start_apart(stator: Stator, coils: [Coil]) -> Bool {
+  every slot in 0..stator.slots { starts_in(coils, slot) <= 1 }
+}
+
 // The coil's two sides lie at different angles, so they don't cancel.
 pub spec fn sides_differ(stator: Stator, coil: Coil) -> Bool {
   end = (coil.start + stator.span) % stator.slots

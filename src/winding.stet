@@ -2,7 +2,8 @@
 part proofs/winding
 
 import ./balance {
-  are_on_core, fill_core, is_third_after, repeat_after, sides_in, start_after, starts_in,
+  are_on_core, fill_core, is_third_after, repeat_after, sides_in, start_after, start_apart,
+  starts_in,
 }
 import ./coil { Coil, pull_together }
 import ./conditions
@@ -39,6 +40,9 @@ pub type Winding {
 
   // Every slot holds exactly the requested number of coil sides.
   claim fill_core(@stator, @coils(:a) + @coils(:b) + @coils(:c))
+
+  // No two coils need the top of one slot.
+  claim start_apart(@stator, @coils(:a) + @coils(:b) + @coils(:c))
 
   // A section has a whole number of slots and of pole pairs. Each phase repeats after it, with the
   // same directions, and the winding doesn't repeat any sooner.

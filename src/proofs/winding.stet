@@ -51,12 +51,14 @@ proof fn phases_fill_core(pattern: Pattern, a: [Coil], b: [Coil], c: [Coil], shi
   require any lead: Coil { deal.is_first_phase(pattern, lead, a) }
   require pattern.is_phase_shift(shift), are_on_core(pattern.stator, a)
   require start_after(pattern.stator, b, a, shift), start_after(pattern.stator, c, b, shift)
-  claim fill_core(pattern.stator, a + b + c)
+  claim fill_core(pattern.stator, a + b + c) and start_apart(pattern.stator, a + b + c)
 
   stator = pattern.stator
   prove are_on_core(stator, a + b + c)
   prove every lead: Coil {
-    if deal.is_first_phase(pattern, lead, a) { fill_core(stator, a + b + c) }
+    if deal.is_first_phase(pattern, lead, a) {
+      fill_core(stator, a + b + c) and start_apart(stator, a + b + c)
+    }
   } by {
     prove every slot in 0..stator.slots {
       starts_in(a + b + c, slot) == Int(pattern.starts_coil((slot + lead.start) % stator.slots))

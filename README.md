@@ -68,6 +68,8 @@ pitch, harmonics, noise or magnetic pull.
 **Proved,** for any number of slots and poles:
 - A request that meets the conditions always gets a winding, and any other gets a refusal. The
   program never stops on an error of its own, as long as memory lasts.
+- Unless a write fails, the report or the refusal is printed whole, with nothing else, and the exit
+  code is 0 or 1 to match.
 - Every slot holds exactly the requested number of coil sides, with every coil at the requested span.
   With two layers, one side is in its top and the other in its bottom.
 - The three phases have the same number of coils. Each coil of B is exactly a third of an electrical
@@ -86,8 +88,8 @@ src/balance.stet defines the words that these claims use, and the longer argumen
 src/proofs/. Each run also counts the coil sides in every slot, though that check is proved to pass.
 
 **Where the proofs stop:**
-- They begin once the command line has been read, and end at the coils, groups and section that the
-  report is written from. They don't cover the report's text, or writing it out.
+- They begin once the command line has been read. They cover the coils, groups and section that the
+  report is written from, but not whether its text describes them correctly.
 - The proof about refusals leaves out phases that match only in their total voltage, and not coil for
   coil. Nothing here, proved or tested, is about coils of mixed spans.
 - A coil's voltage is taken to be an angle of the main wave. That groups which lie alike have equal

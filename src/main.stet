@@ -21,6 +21,12 @@ Options is cli.Cli
 
 // Returns the exit code, or 3 if the text couldn't be written.
 fn print(text: Str, exit_code: u8) -> u8 {
+  claim if io.with_stdout returned _ {
+    result == exit_code and io.printed() == text.bytes
+  } else {
+    result == 3
+  }
+
   io.with_stdout(add => add(text)) catch e {
     return io.report(3, "winding: the output is incomplete: {e}")
   }
@@ -48,6 +54,11 @@ fn main() -> u8 {
   claim cli.read<Options> called
   claim after cli.read<Options>(_, _, _, _, _) returned _ {
     any print(_, _) returned exit_code { exit_code == result }
+  }
+
+  // That answer is all that's printed, unless the output was lost.
+  claim if print called and result != 3 {
+    any print(text, _) returned _ { io.printed() == text.bytes }
   }
 
   claim never panics

@@ -106,7 +106,7 @@ src/proofs/. Each run also counts the coil sides in every slot, though that chec
   inductances of parallel groups.
 - The arithmetic that a refusal prints is right, for every request up to 72 slots.
 - The textbook winding factors and path counts, and that no other way to wind one layer has a higher
-  voltage (up to 48 slots).
+  voltage (up to 48 slots), or identical groups for another number of paths (up to 72).
 - Mistakes in the command line, lost output and the exit codes.
 
 In these tests, "every request" means every span, both layer counts, and up to two poles a slot. The

@@ -7,6 +7,12 @@
   mixed-span windings aren't considered, and a refusal says nothing about them.
 - **How is a span counted?** Here it's the number of slots that a coil steps over, so a coil from
   slot 1 to slot 8 has a span of 7. Some shops call that "1-8".
+- **What's the largest core that the shop sees?** The spec sets no limit, so a mistyped slot count is
+  wound like any other. One in the billions uses up the memory, and one near 2^48 runs for hours or
+  days with no output. With a limit, either would be a mistake in the command line.
+- **Are equal voltages enough for groups in parallel?** Here they also have to lie alike (see below).
+  That's the safer reading, but it offers fewer paths for some single layers with an even span. With
+  72 slots, 16 poles and a span of 4, it offers only 1 path, where equal voltages would allow 4.
 
 ## Rules that must always hold
 1. Every slot holds exactly as many coil sides as I asked for, and every coil has my span.
@@ -24,6 +30,8 @@
   2. For one layer, 2 divides the slots, and so does 2 x gcd(slots, span).
   3. The slots don't divide span x pole pairs.
 - An odd pole count, or a span that isn't less than the slots, is a mistake in the command line.
+- If an option is given twice, its last value counts.
+- A refusal's advice is only about the condition that it names, so a later one may then fail.
 - Coil A1 is always a forward coil that starts in slot 1. A forward coil's current goes in at its
   starting slot, and comes out one span further on. Angles grow with the slot number.
 - With two layers, a coil starts in the top of a slot and ends in the bottom of another.

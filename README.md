@@ -59,7 +59,8 @@ The phases can't be a third of a turn apart, whatever the span or layers.
 ```
 
 It exits with 0 for a winding, 1 if there is none, 2 for a mistake in the command line, and 3 if the
-output couldn't be written.
+answer couldn't be written. As with other Stet tools, a closed pipe (as after `| head`) gives 141,
+running out of memory gives 102, and help that couldn't be written gives 101.
 
 A balanced winding isn't always a good one. The command doesn't judge a span that's far from full
 pitch, harmonics, noise or magnetic pull.
@@ -100,10 +101,10 @@ src/proofs/. Each run also counts the coil sides in every slot, though that chec
 - A refused core can't be balanced in total voltage either. Every request up to 144 slots is checked
   against an exact model of the voltages that any circuit can have, and up to 12 slots against a
   search of every winding.
-- The printed text matches the winding. Reports are read back for every request up to 48 slots, and
-  for twelve larger cores up to 216 slots, with up to 24 poles and the usual spans. They're checked for
-  their summary lines, coil numbers, slot contents, spans, angles, balance, and the voltages and
-  inductances of parallel groups.
+- The printed text matches the winding. Reports are read back for every request up to 48 slots, for
+  twelve larger cores up to 216 slots, with up to 24 poles and the usual spans, and for random pole
+  counts of any size. They're checked for their summary lines, coil numbers, slot contents, spans,
+  angles, balance, and the voltages and inductances of parallel groups.
 - The arithmetic that a refusal prints is right, for every request up to 72 slots.
 - The textbook winding factors and path counts, and that no other way to wind one layer has a higher
   voltage (up to 48 slots), or identical groups for another number of paths (up to 72).

@@ -115,5 +115,6 @@ pub fn Winding.coils(self, phase: Phase) -> [Coil] {
 pub proof fn windings_are_balanced(winding: Winding) {
   claim balance.is_balanced(winding.stator, winding.coils(:a), winding.coils(:b), winding.coils(:c))
 
+  // The span isn't a whole number of turns, so A1 has a voltage.
   balance.only_whole_turns_cancel(winding.stator, winding.coils(:a)[0])
 }

@@ -87,11 +87,6 @@ proof fn belt_stays_narrow(one: Int, other: Int, lead: Int, belt: Int) {
   spec turn = 6 * belt
   spec apart = ((one - lead).floor_mod(turn) - (other - lead).floor_mod(turn)).floor_mod(turn)
   claim apart < belt or apart > 5 * belt
-
-  prove (one - lead).floor_mod(6 * belt)
-    == if one < lead { one - lead + 6 * belt } else { one - lead }
-  prove (other - lead).floor_mod(6 * belt)
-    == if other < lead { other - lead + 6 * belt } else { other - lead }
 }
 
 proof fn one_belt_pulls_together(pattern: Pattern, lead: Coil, coils: [Coil]) {
@@ -103,7 +98,6 @@ proof fn one_belt_pulls_together(pattern: Pattern, lead: Coil, coils: [Coil]) {
 
   stator = pattern.stator
   belt = belt_coils(pattern, stator.slots)
-  prove relative_to(stator, lead, lead) == Coil { start: 0, direction: :forward }
   prove every one in belt {
     every other in belt {
       pull_together(stator, relative_to(stator, one, lead), relative_to(stator, other, lead))

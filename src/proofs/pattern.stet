@@ -126,12 +126,12 @@ proof fn spacing_has_a_spare_three(slots: Int, pairs: Int) {
   common = slots.gcd(pairs)
   angle = pairs % slots
   spacing = slots.gcd(6 * angle)
-  divisors.common_factor_cancels(common, 2 * angle, 3)
+  divisors.common_factor_cancels(common, 2 * angle, 3)  // So 3 * common divides 6 * angle.
   divisors.divides_gcd_multiple(3 * common, slots, 6 * angle, 1)
   if divides(3, 6 * angle / spacing) {
     prove divides(spacing, 2 * angle)
     divisors.divides_gcd_multiple(spacing, slots, pairs, 2)
-    divisors.divides_in_turn(3 * common, spacing, 2 * common)
+    divisors.divides_in_turn(3 * common, spacing, 2 * common)  // Then 3 would divide 2.
   }
 }
 
@@ -229,7 +229,7 @@ proof fn section_divides(slots: Int, pairs: Int, period: Int, distance: Int) {
   claim divides(slots / slots.gcd(pairs).gcd(slots / period), distance)
 
   count = slots.gcd(pairs).gcd(slots / period)
-  divisors.divides_gcd_multiple(slots, slots, pairs, distance)
+  divisors.divides_gcd_multiple(slots, slots, pairs, distance)  // First for the angles alone.
   divisors.divides_gcd_multiple(slots, slots.gcd(pairs), slots / period, distance)
   divisors.common_factor_cancels(slots / count, distance, count)
 }

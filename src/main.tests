@@ -164,6 +164,30 @@ test "a mistake in the command line is named, and exits with 2" with scenarios {
   })
 }
 
+test "more than 2000 slots is a mistake, whether or not the core could be balanced" with scenarios {
+  arguments = each(
+    "--slots 2001 --poles 4 --span 7 --layers 2",
+    "--slots 2002 --poles 4 --span 7 --layers 1",
+    "--slots 3600000000 --poles 4 --span 7 --layers 2",
+    "--slots 281474976710655 --poles 2 --span 1 --layers 2",
+  )
+  with_tool(() => {
+    expect run_command(arguments) == CommandResult {
+      exit_code: 2,
+      stderr: "winding: --slots: has to be from 1 to 2000 (see --help)\n",
+    }
+  })
+}
+
+test "a core of 2000 slots is still answered" with scenarios {
+  expect_output("--slots 2000 --poles 4 --span 7 --layers 2", 1, """
+    No balanced three-phase winding: 2000 slots, 4 poles, span 7, 2 layers
+    The slot count has to be divisible by 3 x gcd(slots, pole pairs).
+    2000 is not divisible by 3 x gcd(2000, 2) = 6.
+    The phases can't be a third of a turn apart, whatever the span or layers.
+    """)
+}
+
 test "a reader that goes away ends the tool with 141" with scenarios {
   with_tool(() => {
     process = start_command("--slots 36 --poles 4 --span 7 --layers 2")

@@ -61,6 +61,9 @@ fn main() -> u8 {
     any print(text, _) returned _ { io.printed() == text.bytes }
   }
 
+  // Time and memory grow with the slot count, so no larger core than the shop's is ever laid out.
+  claim before Winding.new(stator) { stator.slots <= 2000 }
+
   claim never panics
 
   Options { slots, poles, span, layers } = cli.read<Options>("winding") catch e {

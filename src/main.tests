@@ -164,6 +164,8 @@ test "a mistake in the command line is named, and exits with 2" with scenarios {
   })
 }
 
+const slots_mistake = "winding: --slots: has to be from 1 to 2000 (see --help)\n"
+
 test "more than 2000 slots is a mistake, whether or not the core could be balanced" with scenarios {
   arguments = each(
     "--slots 2001 --poles 4 --span 7 --layers 2",
@@ -172,10 +174,7 @@ test "more than 2000 slots is a mistake, whether or not the core could be balanc
     "--slots 281474976710655 --poles 2 --span 1 --layers 2",
   )
   with_tool(() => {
-    expect run_command(arguments) == CommandResult {
-      exit_code: 2,
-      stderr: "winding: --slots: has to be from 1 to 2000 (see --help)\n",
-    }
+    expect run_command(arguments) == CommandResult { exit_code: 2, stderr: slots_mistake }
   })
 }
 
@@ -186,6 +185,44 @@ test "a core of 2000 slots is still answered" with scenarios {
     2000 is not divisible by 3 x gcd(2000, 2) = 6.
     The phases can't be a third of a turn apart, whatever the span or layers.
     """)
+}
+
+fn expect_answered(slots: Int, poles: Int, span: Int, layers: Int) {
+  with_tool(() => {
+    result = run_command("--slots {slots} --poles {poles} --span {span} --layers {layers}")
+    if slots is not 1..=2000 {
+      expect result == CommandResult { exit_code: 2, stderr: slots_mistake }
+    } else if poles >= 2 and poles % 2 == 0 and 1 <= span < slots and layers is 1 | 2 {
+      is_refused = conditions.refusal(Stator { slots, poles, span, layers }) is not none
+      verdict = if is_refused { "No balanced" } else { "Balanced" }
+      expect result.exit_code == Int(is_refused) and result.stderr == ""
+      expect result.stdout.starts_with(
+        "{verdict} three-phase winding: {slots} slots, {poles} poles"
+      )
+    } else {
+      expect result.exit_code == 2 and result.stdout == "" and result.stderr.lines().size == 1
+    }
+  })
+}
+
+// A request that runs on and on is caught here by the usual limit on a test's steps.
+test "any four numbers get a winding, a refusal or a one-line mistake" (
+  slots: Int,
+  poles: Int,
+  span: Int,
+  layers: Int,
+) with scenarios {
+  expect_answered(slots, poles, span, layers)
+}
+
+test "so does any pole count, on a core that's near the limit on either side" (
+  offset: i8,
+  poles: PoleCount,
+  reach: u16,
+  layers: LayerCount,
+) with scenarios {
+  slots = 1998 + 3 * Int(offset)
+  expect_answered(slots, poles, 1 + Int(reach) % (slots - 1), layers)
 }
 
 test "a reader that goes away ends the tool with 141" with scenarios {

@@ -1,9 +1,7 @@
 # Notes
 
 ## Open questions about the spec
-- **What's the largest core that the shop sees?** The spec sets no limit, so a mistyped slot count is
-  wound like any other. One in the billions uses up the memory, and one near 2^48 runs for hours or
-  days with no output. With a limit, either would be a mistake in the command line.
+None.
 
 ## Rules that must always hold
 1. Every slot holds exactly as many coil sides as I asked for, and every coil has my span.
@@ -15,6 +13,8 @@
 5. The coils of a phase never work against each other, so a phase always has a voltage.
 6. A slot's angle is exact, and never rounded.
 7. The report shows every number of paths that the winding can safely have, and no other.
+8. Any request that I type is answered promptly: with a winding, a refusal or a mistake in the
+   command line.
 
 ## Other rules
 - There are 1 or 2 layers only.
@@ -25,6 +25,8 @@
   1. 3 x gcd(slots, pole pairs) divides the slots.
   2. For one layer, 2 divides the slots, and so does 2 x gcd(slots, span).
   3. The slots don't divide span x pole pairs.
+- A slot count outside 1 to 2000 is a mistake in the command line, whether or not such a core could
+  be balanced. Poles have no limit but the size of an integer.
 - An odd pole count, or a span that isn't less than the slots, is a mistake in the command line.
 - If an option is given twice, its last value counts.
 - A refusal's advice is only about the condition that it names, so a later one may then fail.
@@ -40,5 +42,3 @@
   be longer than slots / gcd(slots, pole pairs).
 - The summary gives all of a span's angle, so a span of three poles is 3/2 of a turn. The slot table
   leaves out whole turns.
-- The only limit on slots is 2^48, the most that a list holds. Time and memory grow with the slot
-  count, and a million slots take a few seconds and about 300 MB.

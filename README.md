@@ -7,7 +7,7 @@ Build it with `stet build`, which writes tmp/main. All four options are required
 
 | Option | Meaning |
 |-|-|
-| `--slots` | The slots in the core |
+| `--slots` | The slots in the core, from 1 to 2000 |
 | `--poles` | The magnetic poles, an even number |
 | `--span` | The slots that a coil steps over. A coil from slot 1 to slot 8 has a span of 7 |
 | `--layers` | The coil sides in each slot: 1 or 2 |
@@ -66,7 +66,8 @@ A balanced winding isn't always a good one. The command doesn't judge a span tha
 pitch, harmonics, noise or magnetic pull.
 
 ## How sure it is
-**Proved,** for any number of slots and poles:
+**Proved,** for 1 to 2000 slots and any number of poles:
+- No core of more than 2000 slots is ever laid out.
 - A request that meets the conditions always gets a winding, and any other gets a refusal. The
   program never stops on an error of its own, as long as memory lasts.
 - Unless a write fails, the report or the refusal is printed whole, with nothing else, and the exit
@@ -109,6 +110,8 @@ src/proofs/. Each run also counts the coil sides in every slot, though that chec
 - The textbook winding factors and path counts, and that no other way to wind one layer has a higher
   voltage (up to 48 slots), or identical groups for another number of paths (up to 72).
 - Mistakes in the command line, lost output and the exit codes.
+- Requests are answered promptly. Random numbers of any size are tried for all four options, and the
+  built command is timed on the largest cores and on slot counts far over the limit.
 
 In these tests, "every request" means every span, both layer counts, and up to two poles a slot. The
 angles start again after that.

@@ -11,7 +11,7 @@ import ./winding { Winding }
 
 // Lays out a balanced three-phase winding, or says why there is none.
 data Options {
-  slots: SlotCount,    // slots in the core
+  slots: SlotCount,    // slots in the core: 1 to 2000
   poles: PoleCount,    // magnetic poles (not pole pairs)
   span: Span,          // slots that a coil steps over: from slot 1 to slot 8 is 7
   layers: LayerCount,  // coil sides in each slot: 1 or 2

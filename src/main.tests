@@ -143,7 +143,7 @@ test "refuses a span of a whole electrical turn" with scenarios {
 }
 
 table Mistake    | arguments: Str                               | message: Str {
-  no_slots       | "--slots 0 --poles 4 --span 1 --layers 2"    | "--slots: has to be from 1 to 2^48"
+  no_slots       | "--slots 0 --poles 4 --span 1 --layers 2"    | "--slots: has to be from 1 to 2000"
   odd_poles      | "--slots 36 --poles 3 --span 7 --layers 2"   | "--poles: has to be even, and at least 2"
   no_poles       | "--slots 36 --poles 0 --span 7 --layers 2"   | "--poles: has to be even, and at least 2"
   negative_poles | "--slots 36 --poles -4 --span 7 --layers 2"  | "--poles: has to be even, and at least 2"
@@ -175,6 +175,14 @@ test "more than 2000 slots is a mistake, whether or not the core could be balanc
   )
   with_tool(() => {
     expect run_command(arguments) == CommandResult { exit_code: 2, stderr: slots_mistake }
+  })
+}
+
+test "only the last slot count that's given has to be within the limit" with scenarios {
+  with_tool(() => {
+    rest = "--poles 4 --span 7 --layers 2"
+    expect run_command("--slots 3600 --slots 36 {rest}") == run_command("--slots 36 {rest}")
+    expect run_command("--slots 36 --slots 3600 {rest}").stderr == slots_mistake
   })
 }
 

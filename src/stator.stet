@@ -3,8 +3,8 @@
 // Slots are numbered from 0 here, and from 1 in the report. An angle is a whole number of *steps*,
 // and an electrical turn has as many steps as the core has slots, so no angle is ever rounded.
 
-// The spec sets no limit. This one is the most items that a list can hold.
-pub type SlotCount = Int where 1 <= it <= 1 << 48, "has to be from 1 to 2^48"
+// The owner chose this limit. It keeps a mistyped count from using up the time and memory.
+pub type SlotCount = Int where 1 <= it <= 2000, "has to be from 1 to 2000"
 pub type PoleCount = Int where it >= 2 and it % 2 == 0, "has to be even, and at least 2"
 pub type Span = Int where it >= 1, "has to be at least 1"
 pub type LayerCount = Int where 1 <= it <= 2, "has to be 1 or 2"

@@ -5,7 +5,7 @@ test "the slots of a 12-slot, 10-pole core are five twelfths of a turn apart" {
 }
 
 test "an angle is exact where its product doesn't fit in 64 bits" {
-  // There's one pole pair fewer than there are slots, so each slot is a step behind the last.
-  stator = Stator { slots: 1 << 40, poles: (1 << 41) - 2, span: 1, layers: 2 }
-  expect stator.angle((1 << 40) - 3) == 3
+  // The pole pairs are one short of a multiple of the slots, so each slot is a step further back.
+  stator = Stator { slots: 2000, poles: 2 * ((2000 << 51) - 1), span: 1, layers: 2 }
+  expect stator.angle(1997) == 3
 }

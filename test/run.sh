@@ -29,21 +29,28 @@ expect_text err 'has to be even'
 
 expect_exit 0 "$PROGRAM" --help
 expect_text out usage
+expect_text out 'slots in the core: 1 to 2000'
 
-# Far more slots than any motor has. The coil table has to use each slot once for each layer.
+# A slip on the slot count is turned away at once.
+for slots in 19980000 281474976710655 9223372036854775807; do
+  expect_exit 2 timeout 5 "$PROGRAM" --slots "$slots" --poles 2 --span 1 --layers 2
+  expect_text err 'winding: --slots: has to be from 1 to 2000 (see --help)'
+done
+
+# The largest core that can be wound. The coil table has to use each slot once for each layer.
 for layers in 1 2; do
-  expect_exit 0 "$PROGRAM" --slots 360000 --poles 28 --span 12001 --layers "$layers"
+  expect_exit 0 timeout 5 "$PROGRAM" --slots 1998 --poles 28 --span 67 --layers "$layers"
   filled=$(awk -v layers="$layers" '
     $4 == "forward" || $4 == "reverse" { sides[$2]++; sides[$3]++ }
-    END { for (slot = 1; slot <= 360000; slot++) filled += sides[slot] == layers; print filled }
+    END { for (slot = 1; slot <= 1998; slot++) filled += sides[slot] == layers; print filled }
   ' out)
-  [ "$filled" = 360000 ] || { echo "only $filled slots hold $layers coil sides"; exit 1; }
+  [ "$filled" = 1998 ] || { echo "only $filled slots hold $layers coil sides"; exit 1; }
 done
 
 # The largest pole count doesn't overflow, and nor do the largest counts that are refused.
 expect_exit 0 "$PROGRAM" --slots 9 --poles 9223372036854775804 --span 1 --layers 2
-expect_exit 1 "$PROGRAM" --slots 281474976710656 --poles 9223372036854775806 \
-  --span 281474976710655 --layers 1
+expect_exit 0 timeout 5 "$PROGRAM" --slots 1998 --poles 9223372036854775804 --span 1997 --layers 2
+expect_exit 1 timeout 5 "$PROGRAM" --slots 2000 --poles 9223372036854775806 --span 1999 --layers 1
 
 if [ -w /dev/full ]; then
   expect_exit 3 sh -c '"$PROGRAM" --slots 12 --poles 10 --span 1 --layers 2 > /dev/full'

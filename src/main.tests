@@ -99,6 +99,162 @@ test "lays out one layer" with scenarios {
     """)
 }
 
+test "lists 1, 2 and 4 paths for two layers" with scenarios {
+  expect_output("--slots 12 --poles 4 --span 3 --layers 2", 0, """
+    Balanced three-phase winding: 12 slots, 4 poles, span 3, 2 layers
+    Coils: 12, with 4 in each phase
+    Span: slot 1 to slot 4, or 1/2 of an electrical turn (full pitch is 1/2)
+    Repeating section: 6 slots and 2 poles, 2 times around the core
+
+    Coils (current enters at the in slot, and leaves at the out slot)
+    Coil  In slot  Out slot  Direction
+    A1          1         4  forward
+    A2          7         4  reverse
+    A3          7        10  forward
+    A4          1        10  reverse
+    B1          3         6  forward
+    B2          9         6  reverse
+    B3          9        12  forward
+    B4          3        12  reverse
+    C1          5         8  forward
+    C2         11         8  reverse
+    C3         11         2  forward
+    C4          5         2  reverse
+
+    Parallel groups (a group's coils are in series, each one's out to the next one's in)
+    Paths  Groups
+        1  A1-A4
+        1  B1-B4
+        1  C1-C4
+        2  A1-A2 | A3-A4
+        2  B1-B2 | B3-B4
+        2  C1-C2 | C3-C4
+        4  A1 | A2 | A3 | A4
+        4  B1 | B2 | B3 | B4
+        4  C1 | C2 | C3 | C4
+
+    Slots (angles are in electrical turns)
+    Slot  Angle  Top     Bottom
+       1      0  A1 in   A4 in
+       2    1/6  C4 out  C3 out
+       3    1/3  B1 in   B4 in
+       4    1/2  A2 out  A1 out
+       5    2/3  C1 in   C4 in
+       6    5/6  B2 out  B1 out
+       7      0  A3 in   A2 in
+       8    1/6  C2 out  C1 out
+       9    1/3  B3 in   B2 in
+      10    1/2  A4 out  A3 out
+      11    2/3  C3 in   C2 in
+      12    5/6  B4 out  B3 out
+    """)
+}
+
+test "lists 1 and 3 paths, and not 2, for three coils a phase" with scenarios {
+  expect_output("--slots 9 --poles 6 --span 1 --layers 2", 0, """
+    Balanced three-phase winding: 9 slots, 6 poles, span 1, 2 layers
+    Coils: 9, with 3 in each phase
+    Span: slot 1 to slot 2, or 1/3 of an electrical turn (full pitch is 1/2)
+    Repeating section: 3 slots and 2 poles, 3 times around the core
+
+    Coils (current enters at the in slot, and leaves at the out slot)
+    Coil  In slot  Out slot  Direction
+    A1          1         2  forward
+    A2          4         5  forward
+    A3          7         8  forward
+    B1          2         3  forward
+    B2          5         6  forward
+    B3          8         9  forward
+    C1          3         4  forward
+    C2          6         7  forward
+    C3          9         1  forward
+
+    Parallel groups (a group's coils are in series, each one's out to the next one's in)
+    Paths  Groups
+        1  A1-A3
+        1  B1-B3
+        1  C1-C3
+        3  A1 | A2 | A3
+        3  B1 | B2 | B3
+        3  C1 | C2 | C3
+
+    Slots (angles are in electrical turns)
+    Slot  Angle  Top    Bottom
+       1      0  A1 in  C3 out
+       2    1/3  B1 in  A1 out
+       3    2/3  C1 in  B1 out
+       4      0  A2 in  C1 out
+       5    1/3  B2 in  A2 out
+       6    2/3  C2 in  B2 out
+       7      0  A3 in  C2 out
+       8    1/3  B3 in  A3 out
+       9    2/3  C3 in  B3 out
+    """)
+}
+
+test "lists 1, 2 and 4 paths for one layer" with scenarios {
+  expect_output("--slots 24 --poles 4 --span 5 --layers 1", 0, """
+    Balanced three-phase winding: 24 slots, 4 poles, span 5, 1 layer
+    Coils: 12, with 4 in each phase
+    Span: slot 1 to slot 6, or 5/12 of an electrical turn (full pitch is 1/2)
+    Repeating section: 12 slots and 2 poles, 2 times around the core
+
+    Coils (current enters at the in slot, and leaves at the out slot)
+    Coil  In slot  Out slot  Direction
+    A1          1         6  forward
+    A2         12         7  reverse
+    A3         13        18  forward
+    A4         24        19  reverse
+    B1          5        10  forward
+    B2         16        11  reverse
+    B3         17        22  forward
+    B4          4        23  reverse
+    C1          9        14  forward
+    C2         20        15  reverse
+    C3         21         2  forward
+    C4          8         3  reverse
+
+    Parallel groups (a group's coils are in series, each one's out to the next one's in)
+    Paths  Groups
+        1  A1-A4
+        1  B1-B4
+        1  C1-C4
+        2  A1-A2 | A3-A4
+        2  B1-B2 | B3-B4
+        2  C1-C2 | C3-C4
+        4  A1 | A2 | A3 | A4
+        4  B1 | B2 | B3 | B4
+        4  C1 | C2 | C3 | C4
+
+    Slots (angles are in electrical turns)
+    Slot  Angle  Coil
+       1      0  A1 in
+       2   1/12  C3 out
+       3    1/6  C4 out
+       4    1/4  B4 in
+       5    1/3  B1 in
+       6   5/12  A1 out
+       7    1/2  A2 out
+       8   7/12  C4 in
+       9    2/3  C1 in
+      10    3/4  B1 out
+      11    5/6  B2 out
+      12  11/12  A2 in
+      13      0  A3 in
+      14   1/12  C1 out
+      15    1/6  C2 out
+      16    1/4  B2 in
+      17    1/3  B3 in
+      18   5/12  A3 out
+      19    1/2  A4 out
+      20   7/12  C2 in
+      21    2/3  C3 in
+      22    3/4  B3 out
+      23    5/6  B4 out
+      24  11/12  A4 in
+    """)
+}
+
 test "a span of three poles isn't shown as full pitch" with scenarios {
   with_tool(() => {
     expect run_command("--slots 36 --poles 12 --span 9 --layers 2").stdout.lines()[2]

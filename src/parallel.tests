@@ -1,3 +1,4 @@
+import ./path_counts { possible_paths }
 import ./samples { windable }
 
 fn group_counts(slots: Int, poles: Int, span: Int, layers: Int) -> List<Int> {
@@ -25,16 +26,9 @@ test "two layers split by the textbook rule" {
   }
 }
 
-// Identical groups cut the core into equal sectors. In any winding, each sector then needs a whole
-// number of poles, and slots that the span pairs off as if the sector were a core by itself.
 test "no other way to wind one layer has a number of paths that isn't offered" {
   for stator in windable(each(1..=12) * 6).filter(stator => stator.layers == 1) {
     Stator { slots, poles, span, .. } = stator
-    possible = List.filled_by(slots, below => below + 1).filter(paths => {
-      sector = slots / paths
-      slots % paths == 0 and poles % paths == 0 and sector / sector.gcd(span) % 2 == 0
-    })
-
-    expect (stator, group_counts(slots, poles, span, 1)) == (stator, possible)
+    expect (stator, group_counts(slots, poles, span, 1)) == (stator, possible_paths(stator))
   }
 }

@@ -1,4 +1,5 @@
 // These tests read the printed report back, as a technician would, and check the rules on that.
+import ./path_counts { possible_paths }
 import ./phasors { Phasor, coil_voltage }
 import ./samples { requests, windable }
 import ./stator { LayerCount, PoleCount }
@@ -111,6 +112,18 @@ fn expect_no_circulation(stator: Stator, coils: [PrintedCoil], parallel_rows: [T
   }
 }
 
+// Each possible number of paths has a row for A, B and C, fewest first, and there's no other row.
+fn expect_every_path_count(stator: Stator, parallel_rows: [Text]) {
+  printed = parallel_rows.map(row => {
+    [paths, group, ..] = row.words().list() else panic("expected paths and groups")
+    "{paths} {group[..1]}"
+  })
+
+  expected =
+    possible_paths(stator).flat_map(paths => ["A", "B", "C"].map(letter => "{paths} {letter}"))
+  expect (stator, printed) == (stator, expected)
+}
+
 // Returns the fewest slots that the coils can be moved by, so that each lands on one of the same
 // phase and direction.
 fn shortest_repeat(stator: Stator, coils: [PrintedCoil]) -> Int {
@@ -168,13 +181,15 @@ fn expect_numbered_in_order(stator: Stator, coils: [PrintedCoil]) {
 fn expect_report_keeps_rules(stator: Stator) {
   report = layout(Winding(stator))
   coils = printed_coils(report)
+  groups = paragraph(report, "Parallel")
   slots = paragraph(report, "Slots")
   expect_true_summary(stator, coils, report)
   expect_balanced(stator, coils)
   expect_numbered_in_order(stator, coils)
   expect_slots_filled(stator, coils, slots[1..])
   expect_exact_angles(stator, slots[1..])
-  expect_no_circulation(stator, coils, paragraph(report, "Parallel")[1..])
+  expect_no_circulation(stator, coils, groups[1..])
+  expect_every_path_count(stator, groups[1..])
 }
 
 test "what's printed keeps the rules, for every request of up to 48 slots" {
@@ -213,6 +228,28 @@ test "so does the report for any pole count" (
 
 test "so does the report where span x pole pairs doesn't fit in 64 bits" {
   expect_report_keeps_rules(Stator { slots: 9, poles: Int.max_value() - 3, span: 8, layers: 2 })
+}
+
+// A phase has at most 666 coils, or 333 in one layer. In these cores, each can be a path by itself.
+test "every number of paths that any allowed core can have is printed" {
+  layers = each(1, 2)
+  coils = each(1..=2000 * layers / 6)
+  stator = Stator { slots: 6 * coils / layers, poles: 2 * coils, span: 1, layers }
+  expect possible_paths(stator).last() == coils
+  expect_every_path_count(stator, paragraph(layout(Winding(stator)), "Parallel")[1..])
+}
+
+test "so is each one for a core of any size, with any span and pole count" (
+  size: u16,
+  pairs: u16,
+  reach: u16,
+  layers: LayerCount,
+) {
+  slots = 3 * (666 - Int(size) % 666)
+  stator = Stator { slots, poles: 2 * (Int(pairs) + 1), span: 1 + Int(reach) % (slots - 1), layers }
+  if conditions.refusal(stator) is none {
+    expect_every_path_count(stator, paragraph(layout(Winding(stator)), "Parallel")[1..])
+  }
 }
 
 fn numbers_in(line: Str) -> List<Int> {

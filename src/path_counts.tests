@@ -1,0 +1,14 @@
+// A model of the numbers of paths, for the tests. It goes by the request, and not by the coils.
+import ./stator { Stator }
+
+// Identical groups cut the core into equal sectors. In any winding, each sector then needs a whole
+// number of poles and, in one layer, slots that the span pairs off as if it were a core by itself.
+pub fn possible_paths(stator: Stator) -> List<Int> {
+  Stator { slots, poles, span, layers } = stator
+  List.filled_by(slots, below => below + 1).filter(paths => {
+    sector = slots / paths
+    slots % paths == 0
+      and poles % paths == 0
+      and (layers == 2 or sector / sector.gcd(span) % 2 == 0)
+  })
+}

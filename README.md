@@ -47,8 +47,9 @@ Slot  Angle  Top    Bottom
    6    2/3  C2 in  B2 out
 ```
 
-Each row of the parallel groups is one way to connect a phase. Use the same number of paths in all
-three. To put groups in parallel, join their first coils' in leads, and their last coils' out leads.
+Each row of the parallel groups is one way to connect a phase, and every number of paths that the
+winding can safely have is listed, fewest first. Use the same number of paths in all three phases.
+To put groups in parallel, join their first coils' in leads, and their last coils' out leads.
 
 ```
 $ tmp/main --slots 24 --poles 6 --span 4 --layers 2
@@ -80,6 +81,8 @@ pitch, harmonics, noise or magnetic pull.
   The two sides of a coil never cancel.
 - Groups that are offered in parallel have the same voltages, coil for coil, and are one arrangement
   repeated evenly around the core.
+- The report's table of parallel groups has every number of paths for which a phase's coils, taken in
+  order, make such groups, and no other. Each comes once, fewest first, with a row for A, B and C.
 - The winding repeats after its repeating section, with the same phases and directions, and doesn't
   repeat any sooner.
 - Each slot's angle is worked out exactly.
@@ -91,7 +94,8 @@ src/proofs/. Each run also counts the coil sides in every slot, though that chec
 
 **Where the proofs stop:**
 - They begin once the command line has been read. They cover the coils, groups and section that the
-  report is written from, but not whether its text describes them correctly.
+  report is written from, and which rows its table of parallel groups has. They don't cover whether
+  the rest of its text describes them correctly, or the library that lines a table's rows up as text.
 - The proof about refusals leaves out phases that match only in their total voltage, and not coil for
   coil. Nothing here, proved or tested, is about coils of mixed spans.
 - A coil's voltage is taken to be an angle of the main wave. That groups which lie alike have equal
@@ -105,7 +109,9 @@ src/proofs/. Each run also counts the coil sides in every slot, though that chec
 - The printed text matches the winding. Reports are read back for every request up to 48 slots, for
   twelve larger cores up to 216 slots, with up to 24 poles and the usual spans, and for random pole
   counts of any size. They're checked for their summary lines, coil numbers, slot contents, spans,
-  angles, balance, and the voltages and inductances of parallel groups.
+  angles, balance, numbers of paths, and the voltages and inductances of parallel groups.
+- The printed numbers of paths are also read back for random cores of any allowed size, and for a core
+  that has each possible number: up to 666 with two layers, and 333 with one.
 - The arithmetic that a refusal prints is right, for every request up to 72 slots.
 - The textbook winding factors and path counts, and that no other way to wind one layer has a higher
   voltage (up to 48 slots), or identical groups for another number of paths (up to 72).

@@ -53,6 +53,9 @@ pub fn splits(winding: Winding) -> List<Split> {
     if is_safe(winding, split) { result.has(split) }
   }
 
+  // Each number of groups comes once, and the fewest come first.
+  claim every at in 1..result.size { result[at - 1].groups < result[at].groups }
+
   claim never panics
 
   coil_count = winding.coils(:a).size

@@ -122,11 +122,37 @@ fn group_names(phase: Phase, split: Split) -> List<Text> {
   })
 }
 
+fn parallel_row(phase: Phase, split: Split) -> List<Text> {
+  claim result.size == 2 and result[0] == "{split.groups}"
+
+  ["{split.groups}", group_names(phase, split).join(" | ")]
+}
+
+// Each split in turn has a row for A, one for B and one for C, and there's no other row.
+spec fn rows_for(splits: [Split]) -> [List<Text>] {
+  splits.flat_map(split => [
+    parallel_row(:a, split),
+    parallel_row(:b, split),
+    parallel_row(:c, split),
+  ])
+}
+
 fn parallel_table(winding: Winding) -> Text {
+  // Below its heading, the table has every split that was found.
+  claim any unicode.format_table(rows, _) returned text {
+    rows.size > 0 and rows[1..] == rows_for(parallel.splits(winding)) and result.ends_with(text)
+  }
+
   var rows: List<List<Text>> = [["Paths", "Groups"]]
-  for split in parallel.splits(winding) {
-    for phase in Phase.all {
-      rows.push(["{split.groups}", group_names(phase, split).join(" | ")])
+  splits = parallel.splits(winding)
+  for at, split in splits {
+    invariant rows.size > 0 and rows[1..] == rows_for(splits[..at])
+
+    spec before = rows
+    for done, phase in Phase.all {
+      invariant rows == before + Phase.all[..done].map(each => parallel_row(each, split))
+
+      rows.push(parallel_row(phase, split))
     }
   }
 
@@ -135,6 +161,7 @@ fn parallel_table(winding: Winding) -> Text {
 }
 
 pub fn layout(winding: Winding) -> Text {
+  claim result.contains(parallel_table(winding))
   claim never panics
   claim terminates
 

@@ -10,8 +10,8 @@ fn number(word: Str) -> Int { word.to_int() else panic("expected a number") }
 
 // Returns the lines that follow the title of one of the report's paragraphs.
 fn paragraph(report: Str, title: Str) -> List<Text> {
-  found = report.split_text("\n\n").first_where(text => text.starts_with(title))
-    else panic("a paragraph is missing")
+  [found] = report.split_text("\n\n").filter(text => text.starts_with(title))
+    else panic("a paragraph is missing or repeated")
   found.lines()[1..].map(line => "{line}")
 }
 

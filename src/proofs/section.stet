@@ -14,11 +14,6 @@ proof fn repeats_keep_angles(pattern: Pattern, distance: Size, coil: Coil) {
 
   moves_add_angles(pattern.stator, coil, distance)
   if pattern.stator.angle(distance) > 0 {
-    divisors.wraps_once(
-      exact_voltage_angle(pattern.stator, coil),
-      6 * pattern.stator.angle(distance),
-      6 * pattern.stator.slots,
-    )
     repeats_keep_angles(pattern, distance, coil.moved(pattern.stator, distance))
   }
 }

@@ -62,6 +62,7 @@ fn main() -> u8 {
   }
 
   // Time and memory grow with the slot count, so no larger core than the shop's is ever laid out.
+  // This follows from SlotCount, and stops that type from being widened unnoticed.
   claim before Winding.new(stator) { stator.slots <= 2000 }
 
   claim never panics

@@ -94,8 +94,8 @@ src/proofs/. Each run also counts the coil sides in every slot, though that chec
 
 **Where the proofs stop:**
 - They begin once the command line has been read. They cover the coils, groups and section that the
-  report is written from, and which rows its table of parallel groups has. They don't cover whether
-  the rest of its text describes them correctly, or the library that lines a table's rows up as text.
+  report is written from, and which rows its table of parallel groups has. The coil names in those
+  rows, the lining up of rows as text, and the rest of the report's text are only tested.
 - The proof about refusals leaves out phases that match only in their total voltage, and not coil for
   coil. Nothing here, proved or tested, is about coils of mixed spans.
 - A coil's voltage is taken to be an angle of the main wave. That groups which lie alike have equal

@@ -4,7 +4,8 @@
 None.
 
 ## Rules that must always hold
-1. Every slot holds exactly as many coil sides as I asked for, and every coil has my span.
+1. Every slot holds exactly as many coil sides as I asked for, and every coil has my span, or the
+   chosen one if I left it out.
 2. If it says "balanced", the three phases have the same number of coils, and sit exactly a third
    of an electrical turn apart.
 3. Groups that it offers in parallel are electrically identical, so no current circulates in them.
@@ -15,16 +16,23 @@ None.
 7. The report shows every number of paths that the winding can safely have, and no other.
 8. Any request that I type is answered promptly: with a winding, a refusal or a mistake in the
    command line.
+9. If I leave the span out, my core is turned away only if no span at all could wind it.
+10. The chosen span is in the table of spans, and no other row beats it by README.md's rules for the
+    choice, which go by the figures as they're printed.
+11. Each row agrees with that span's own report, and the report under the table is exactly what I'd
+    get by typing the chosen span.
 
 ## Other rules
 - There are 1 or 2 layers only.
-- Every coil has the one span that was asked for, so a refusal says nothing about concentric or other
-  mixed-span windings.
+- Every coil has the one span that was asked for or chosen, so a refusal says nothing about
+  concentric or other mixed-span windings.
 - A span is the number of slots that a coil steps over. A coil from slot 1 to slot 8 has a span of 7.
 - A winding exists when all of these hold. A refusal names the first that fails, on standard output.
   1. 3 x gcd(slots, pole pairs) divides the slots.
   2. For one layer, 2 divides the slots, and so does 2 x gcd(slots, span).
   3. The slots don't divide span x pole pairs.
+- With no span, a refusal names the first of those that no span can mend: the first condition, or
+  an odd slot count for one layer. So a core of one slot is refused by the first.
 - A slot count outside 1 to 2000 is a mistake in the command line, whether or not such a core could
   be balanced. Poles have no limit but the size of an integer.
 - An odd pole count, or a span that isn't less than the slots, is a mistake in the command line.
@@ -42,3 +50,5 @@ None.
   be longer than slots / gcd(slots, pole pairs).
 - The summary gives all of a span's angle, so a span of three poles is 3/2 of a turn. The slot table
   leaves out whole turns.
+- The harmonics go by the pole count as it was typed. Two pole counts that give the same coils have
+  the same winding factor, but not the same harmonics.

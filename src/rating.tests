@@ -1,0 +1,72 @@
+import ./conditions
+import ./figures { WiredCoil, factor_in_thousandths, harmonics_in_hundredths }
+import ./samples { windable }
+import ./stator { LayerCount, Stator }
+
+fn rated(slots: Int, poles: Int, span: Int, layers: Int) -> (Int, Int?) {
+  rating = rate(Winding(Stator { slots, poles, span, layers }))
+  match rating.harmonics {
+    :hundredths(hundredths) => (Int(rating.factor), some(hundredths))
+    :over_limit => (Int(rating.factor), none)
+  }
+}
+
+expect rated(36, 4, 7, 2) == (902, 111)
+expect rated(12, 4, 3, 2) == (1000, 966)
+expect rated(18, 4, 1, 1) == (328, 12614)
+expect rated(3, 8, 1, 2) == (866, none)
+
+// These have the same coils, but the main wave is another of the staircase's components.
+expect rated(3, 2, 1, 2) == (866, 4622)
+expect rated(3, Int.max_value() - 5, 1, 2) == (866, none)
+
+expect to_harmonics(9.999949) == :hundredths(99_999)
+expect to_harmonics(9.999951) == :over_limit
+
+test "the sine agrees with the library's" (angle: u16, half_turn: u16) {
+  if half_turn == 0 { return }
+  radians = pi * F64(Int(angle) % (2 * Int(half_turn))) / F64(half_turn)
+  expect (sine(angle, half_turn) - radians.sin()).abs() < 2e-15
+}
+
+// 1/16, 1/80 and 1/400 are the only factors that are exactly halfway.
+test "a factor that's exactly halfway rounds up" {
+  (slots, thousandths) = each((48, 63), (240, 13), (1200, 3))
+  expect rated(slots, 2, each(1, slots - 1), 2).0 == thousandths
+}
+
+// A search of every request, in 80-bit floats, found these to be the nearest to a half.
+test "a figure that's nearly halfway rounds to the nearer side" {
+  expect rated(1836, 2, 123, 2).0 == 200      // 199.5000007
+  expect rated(1032, 2, 176, 2).0 == 487      // 487.4999992
+  expect rated(1662, 10, 373, 1).0 == 357     // 357.4999989
+  expect rated(1641, 674, 694, 2).1 == 24472  // 24472.499999999
+  expect rated(1971, 490, 534, 2).1 == 2104   // 2104.499999994
+  expect rated(1689, 814, 135, 2).1 == 24284  // 24283.500000007
+  expect rated(1182, 4, 121, 1).1 == 15       // 14.500000017
+}
+
+fn expect_as_defined(stator: Stator) {
+  winding = Winding(stator)
+  coils = Phase.all.flat_map(phase => winding.coils(phase).map(coil => match coil.direction {
+    :forward => WiredCoil { phase: Int(phase), slot_in: coil.start, slot_out: coil.end(stator) }
+    :reverse => WiredCoil { phase: Int(phase), slot_in: coil.end(stator), slot_out: coil.start }
+  }))
+
+  (factor, harmonics) = rated(stator.slots, stator.poles, stator.span, stator.layers)
+  expect (stator, harmonics) == (stator, harmonics_in_hundredths(stator, coils))
+  for phase in 0..3 {
+    expect (stator, factor) == (stator, factor_in_thousandths(stator, coils, phase))
+  }
+}
+
+test "both figures are as defined, for every request of up to 48 slots" {
+  set_time_limit(120s)
+  for stator in windable(each(1..=16) * 3) { expect_as_defined(stator) }
+}
+
+test "so are those of a core of any size" (size: u16, pairs: u8, reach: u16, layers: LayerCount) {
+  slots = 3 * (666 - Int(size) % 666)
+  stator = Stator { slots, poles: 2 * (Int(pairs) + 1), span: 1 + Int(reach) % (slots - 1), layers }
+  if conditions.refusal(stator) is none { expect_as_defined(stator) }
+}

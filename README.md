@@ -17,6 +17,7 @@ $ tmp/main --slots 6 --poles 4 --span 1 --layers 2
 Balanced three-phase winding: 6 slots, 4 poles, span 1, 2 layers
 Coils: 6, with 2 in each phase
 Span: slot 1 to slot 2, or 1/3 of an electrical turn (full pitch is 1/2)
+Winding factor: 0.866, with harmonics of 46.22%
 Repeating section: 3 slots and 2 poles, 2 times around the core
 
 Coils (current enters at the in slot, and leaves at the out slot)
@@ -63,8 +64,20 @@ It exits with 0 for a winding, 1 if there is none, 2 for a mistake in the comman
 answer couldn't be written. As with other Stet tools, a closed pipe (as after `| head`) gives 141,
 running out of memory gives 102, and help that couldn't be written gives 101.
 
-A balanced winding isn't always a good one. The command doesn't judge a span that's far from full
-pitch, harmonics, noise or magnetic pull.
+## The two figures
+A balanced winding isn't always a good one, so each report rates it. Both figures are rounded to the
+nearest, and a half rounds up. The command doesn't judge noise or magnetic pull.
+
+**The winding factor** is the share of the greatest possible voltage that a phase gets, so higher is
+better. Take each of a phase's coil sides as an arrow of length 1 at its slot's angle, reversed for
+an out side. The factor is the length of their sum, divided by their number.
+
+**The harmonics** say how much of the field has the wrong number of poles, so lower is better. Send a
+current of 2 through each coil of A, and -1 through each coil of B and C. Go once around the core,
+keep a running total of the slots' currents (in sides add, out sides subtract), and subtract its
+mean. That's a staircase with one equally wide step for each slot. Divide its mean square by that of
+its Fourier component with the requested number of poles, and subtract 1. A percentage that would
+print as more than 999.99% is shown as `over 999.99%`.
 
 ## How sure it is
 **Proved,** for 1 to 2000 slots and any number of poles:

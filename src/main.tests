@@ -14,6 +14,7 @@ test "lays out two layers" with scenarios {
     Balanced three-phase winding: 12 slots, 10 poles, span 1, 2 layers
     Coils: 12, with 4 in each phase
     Span: slot 1 to slot 2, or 5/12 of an electrical turn (full pitch is 1/2)
+    Winding factor: 0.933, with harmonics of 96.83%
     Repeating section: 12 slots and 10 poles, once around the core
 
     Coils (current enters at the in slot, and leaves at the out slot)
@@ -62,6 +63,7 @@ test "lays out one layer" with scenarios {
     Balanced three-phase winding: 12 slots, 4 poles, span 3, 1 layer
     Coils: 6, with 2 in each phase
     Span: slot 1 to slot 4, or 1/2 of an electrical turn (full pitch is 1/2)
+    Winding factor: 1.000, with harmonics of 9.66%
     Repeating section: 6 slots and 2 poles, 2 times around the core
 
     Coils (current enters at the in slot, and leaves at the out slot)
@@ -104,6 +106,7 @@ test "lists 1, 2 and 4 paths for two layers" with scenarios {
     Balanced three-phase winding: 12 slots, 4 poles, span 3, 2 layers
     Coils: 12, with 4 in each phase
     Span: slot 1 to slot 4, or 1/2 of an electrical turn (full pitch is 1/2)
+    Winding factor: 1.000, with harmonics of 9.66%
     Repeating section: 6 slots and 2 poles, 2 times around the core
 
     Coils (current enters at the in slot, and leaves at the out slot)
@@ -155,6 +158,7 @@ test "lists 1 and 3 paths, and not 2, for three coils a phase" with scenarios {
     Balanced three-phase winding: 9 slots, 6 poles, span 1, 2 layers
     Coils: 9, with 3 in each phase
     Span: slot 1 to slot 2, or 1/3 of an electrical turn (full pitch is 1/2)
+    Winding factor: 0.866, with harmonics of 46.22%
     Repeating section: 3 slots and 2 poles, 3 times around the core
 
     Coils (current enters at the in slot, and leaves at the out slot)
@@ -197,6 +201,7 @@ test "lists 1, 2 and 4 paths for one layer" with scenarios {
     Balanced three-phase winding: 24 slots, 4 poles, span 5, 1 layer
     Coils: 12, with 4 in each phase
     Span: slot 1 to slot 6, or 5/12 of an electrical turn (full pitch is 1/2)
+    Winding factor: 0.966, with harmonics of 2.84%
     Repeating section: 12 slots and 2 poles, 2 times around the core
 
     Coils (current enters at the in slot, and leaves at the out slot)
@@ -259,6 +264,18 @@ test "a span of three poles isn't shown as full pitch" with scenarios {
   with_tool(() => {
     expect run_command("--slots 36 --poles 12 --span 9 --layers 2").stdout.lines()[2]
       == "Span: slot 1 to slot 10, or 3/2 of an electrical turn (full pitch is 1/2)"
+  })
+}
+
+test "a poor span is still used, and its figures show it" with scenarios {
+  (arguments, line) = each(
+    ("--slots 48 --poles 2 --span 1", "Winding factor: 0.063, with harmonics of 9.66%"),
+    ("--slots 36 --poles 4 --span 1", "Winding factor: 0.167, with harmonics of 9.66%"),
+    ("--slots 3 --poles 8 --span 1", "Winding factor: 0.866, with harmonics of over 999.99%"),
+  )
+  with_tool(() => {
+    result = run_command("{arguments} --layers 2")
+    expect result.exit_code == 0 and result.stdout.lines()[3] == line
   })
 }
 

@@ -2,6 +2,7 @@
 import unicode
 import ./conditions { Refusal }
 import ./parallel { Split }
+import ./rating { Harmonics, Rating }
 import ./stator { Stator }
 import ./winding { Phase, Winding }
 
@@ -18,6 +19,17 @@ expect fraction(0, 12) == "0"
 expect fraction(5, 12) == "5/12"
 expect fraction(8, 12) == "2/3"
 expect fraction(18, 12) == "3/2"
+
+fn factor_text(thousandths: u16) -> Text {
+  "{thousandths / 1000}.{(thousandths % 1000).zero_pad(3)}"
+}
+
+fn harmonics_text(harmonics: Harmonics) -> Text {
+  match harmonics {
+    :hundredths(hundredths) => "{hundredths / 100}.{(hundredths % 100).zero_pad(2)}%"
+    :over_limit => "over 999.99%"
+  }
+}
 
 fn heading(stator: Stator) -> Text {
   "{stator.slots} slots, {stator.poles} poles, span {stator.span}, "
@@ -60,6 +72,7 @@ fn summary(winding: Winding) -> Text {
   stator = winding.stator
   coils = winding.coils(:a).size
   pitch = fraction(i128(stator.span) * stator.pole_pairs(), stator.slots)
+  Rating { factor, harmonics } = rating.rate(winding)
   count = winding.section_count
   section = "{stator.slots / count} slots and {stator.poles / count} poles"
   repeats = if count == 1 { "once" } else { "{count} times" }
@@ -67,6 +80,7 @@ fn summary(winding: Winding) -> Text {
     Balanced three-phase winding: {heading(stator)}
     Coils: {3 * coils}, with {coils} in each phase
     Span: slot 1 to slot {stator.span + 1}, or {pitch} of an electrical turn (full pitch is 1/2)
+    Winding factor: {factor_text(factor)}, with harmonics of {harmonics_text(harmonics)}
     Repeating section: {section}, {repeats} around the core
 
     """

@@ -1,4 +1,5 @@
 // These tests read the printed report back, as a technician would, and check the rules on that.
+import ./figures { WiredCoil, factor_in_thousandths, harmonics_in_hundredths }
 import ./path_counts { possible_paths }
 import ./phasors { Phasor, coil_voltage }
 import ./samples { requests, windable }
@@ -147,6 +148,19 @@ fn turns_in_span(stator: Stator) -> Text {
   "{i128(part) * (stator.poles / 2 / canceled)}/{whole / canceled}"
 }
 
+// Returns the winding factor and the harmonics, as they should be printed for these coils.
+fn expected_figures(stator: Stator, coils: [PrintedCoil]) -> (Text, Text) {
+  wired = coils.map(coil => WiredCoil {
+    phase: coil.name[0] - 'A',
+    slot_in: coil.slot_in,
+    slot_out: coil.slot_out,
+  })
+
+  factor = (F64(factor_in_thousandths(stator, wired, 0)) / 1000.0).to_fixed(3)
+  hundredths = harmonics_in_hundredths(stator, wired) else return (factor, "over 999.99%")
+  (factor, "{(F64(hundredths) / 100.0).to_fixed(2)}%")
+}
+
 // Works the summary out again from the request, and the tables below it.
 fn expect_true_summary(stator: Stator, coils: [PrintedCoil], report: Str) {
   Stator { slots, poles, span, .. } = stator
@@ -156,6 +170,7 @@ fn expect_true_summary(stator: Stator, coils: [PrintedCoil], report: Str) {
   layers = if stator.layers == 1 { "1 layer" } else { "2 layers" }
   in_phase = coils.count(coil => coil.name.starts_with("A"))
   pitch = turns_in_span(stator)
+  (factor, harmonics) = expected_figures(stator, coils)
   section = shortest_repeat(stator, coils)
   section_poles = i128(poles) * section / slots
   repeats = if section == slots { "once" } else { "{slots / section} times" }
@@ -163,6 +178,7 @@ fn expect_true_summary(stator: Stator, coils: [PrintedCoil], report: Str) {
     Balanced three-phase winding: {slots} slots, {poles} poles, span {span}, {layers}
     Coils: {coils.size}, with {in_phase} in each phase
     Span: slot 1 to slot {first.slot_out}, or {pitch} of an electrical turn (full pitch is 1/2)
+    Winding factor: {factor}, with harmonics of {harmonics}
     Repeating section: {section} slots and {section_poles} poles, {repeats} around the core
     """
 }

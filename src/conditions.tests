@@ -3,11 +3,26 @@ import ./phasors { Phasor, coil_voltage }
 
 expect refusal(Stator { slots: 36, poles: 4, span: 7, layers: 2 }) is none
 expect refusal(Stator { slots: 12, poles: 10, span: 1, layers: 1 }) is none
-expect refusal(Stator { slots: 32, poles: 4, span: 7, layers: 2 }) == :no_third_turn
-expect refusal(Stator { slots: 24, poles: 6, span: 4, layers: 2 }) == :no_third_turn
-expect refusal(Stator { slots: 9, poles: 8, span: 1, layers: 1 }) == :odd_slots
+expect refusal(Stator { slots: 32, poles: 4, span: 7, layers: 2 }) == :any_span(:no_third_turn)
+expect refusal(Stator { slots: 24, poles: 6, span: 4, layers: 2 }) == :any_span(:no_third_turn)
+expect refusal(Stator { slots: 9, poles: 8, span: 1, layers: 1 }) == :any_span(:odd_slots)
 expect refusal(Stator { slots: 36, poles: 4, span: 8, layers: 1 }) == :unpaired_slots
 expect refusal(Stator { slots: 36, poles: 4, span: 18, layers: 2 }) == :no_voltage
+
+expect core_refusal(Core { slots: 1, poles: 2, layers: 1 }) == :no_third_turn
+expect core_refusal(Core { slots: 9, poles: 4, layers: 1 }) == :odd_slots
+expect core_refusal(Core { slots: 9, poles: 4, layers: 2 }) is none
+
+test "up to 72 slots, a core is refused exactly when each of its spans is" {
+  slots = each(1..=72)
+  for poles in 2..=2 * slots by 2 {
+    for layers in 1..=2 {
+      core = Core { slots, poles, layers }
+      has_span = any span in 1..slots { refusal(core.with_span(span)) is none }
+      expect (core, core_refusal(core) is none) == (core, has_span)
+    }
+  }
+}
 
 // Returns every set of slots at which coils can start so that all of the slots are filled.
 fn fillings(stator: Stator) -> List<List<Int>> {

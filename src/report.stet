@@ -1,9 +1,9 @@
 // The text that the technician reads. Slots are numbered from 1 here.
 import unicode
-import ./conditions { Refusal }
+import ./conditions { CoreRefusal, Refusal }
 import ./parallel { Split }
 import ./rating { Harmonics, Rating }
-import ./stator { Stator }
+import ./stator { Core, Stator }
 import ./winding { Phase, Winding }
 
 // Writes a fraction in its lowest terms.
@@ -36,10 +36,12 @@ fn heading(stator: Stator) -> Text {
     + stator.layers.with_noun("layer", "layers")
 }
 
-// Gives the condition, the numbers that fail it, and what can be done about that.
-fn explanation(stator: Stator, refusal: Refusal) -> Text {
-  Stator { slots, span, .. } = stator
-  pairs = stator.pole_pairs()
+fn core_heading(core: Core) -> Text {
+  "{core.slots} slots, {core.poles} poles, " + core.layers.with_noun("layer", "layers")
+}
+
+fn core_explanation(core: Core, refusal: CoreRefusal) -> Text {
+  (slots, pairs) = (core.slots, core.pole_pairs())
   match refusal {
     :no_third_turn => """
       The slot count has to be divisible by 3 x gcd(slots, pole pairs).
@@ -51,6 +53,15 @@ fn explanation(stator: Stator, refusal: Refusal) -> Text {
       {slots} is not divisible by 2.
       A slot would be left empty, whatever the span. Try two layers.
       """
+  }
+}
+
+// Gives the condition, the numbers that fail it, and what can be done about that.
+fn explanation(stator: Stator, refusal: Refusal) -> Text {
+  Stator { slots, span, .. } = stator
+  pairs = stator.pole_pairs()
+  match refusal {
+    :any_span(reason) => core_explanation(stator.core(), reason)
     :unpaired_slots => """
       For one layer, the slot count has to be divisible by 2 x gcd(slots, span).
       {slots} is not divisible by 2 x gcd({slots}, {span}) = {2 * slots.gcd(span)}.
@@ -66,6 +77,10 @@ fn explanation(stator: Stator, refusal: Refusal) -> Text {
 
 pub fn refused(stator: Stator, refusal: Refusal) -> Text {
   "No balanced three-phase winding: {heading(stator)}\n{explanation(stator, refusal)}\n"
+}
+
+pub fn refused_core(core: Core, refusal: CoreRefusal) -> Text {
+  "No balanced three-phase winding: {core_heading(core)}\n{core_explanation(core, refusal)}\n"
 }
 
 fn summary(winding: Winding) -> Text {

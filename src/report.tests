@@ -297,3 +297,12 @@ test "the arithmetic that a refusal shows is right, for every request of up to 7
     expect_failed_condition(stator, refused(stator, refusal).lines()[2])
   }
 }
+
+test "a core's refusal is the one for each of its spans, with no span in the heading" {
+  for stator in requests(each(2..=24)) {
+    reason = conditions.core_refusal(stator.core()) else continue
+    refusal = conditions.refusal(stator) else panic("a span mends a refused core")
+    expect refused_core(stator.core(), reason)
+      == refused(stator, refusal).replace(" span {stator.span},", "")
+  }
+}

@@ -9,8 +9,21 @@ pub type PoleCount = Int where it >= 2 and it % 2 == 0, "has to be even, and at 
 pub type Span = Int where it >= 1, "has to be at least 1"
 pub type LayerCount = Int where 1 <= it <= 2, "has to be 1 or 2"
 
+// What the technician knows before a span has been picked.
+pub data Core { slots: SlotCount, poles: PoleCount, layers: LayerCount }
+
 pub data Stator { slots: SlotCount, poles: PoleCount, span: Span, layers: LayerCount }
   where span < slots
+
+pub fn Core.with_span(self, span: Span) -> Stator {
+  require span < @slots
+
+  Stator { slots: @slots, poles: @poles, span, layers: @layers }
+}
+
+pub fn Stator.core(self) -> Core { Core { slots: @slots, poles: @poles, layers: @layers } }
+
+pub fn Core.pole_pairs(self) -> Int { @poles / 2 }
 
 // This is also the number of electrical turns in one trip around the core.
 pub fn Stator.pole_pairs(self) -> Int { @poles / 2 }

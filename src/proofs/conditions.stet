@@ -5,7 +5,7 @@ part of conditions
 proof fn third_turn_is_needed(stator: Stator, later: Coil, earlier: Coil) {
   require exact_voltage_angle(stator, later)
     == (exact_voltage_angle(stator, earlier) + 2 * stator.slots) % (6 * stator.slots)
-  claim has_third_turn(stator)
+  claim has_third_turn(stator.core())
 }
 
 // In one layer, stepping by the span meets a coil's start and its end by turns.

@@ -1,0 +1,108 @@
+// Compares a core's spans, and chooses one.
+import ./conditions
+import ./parallel
+import ./rating { Harmonics, Rating }
+import ./stator { Core, Span }
+import ./winding { Winding }
+
+// `paths` has the safe numbers of paths, fewest first.
+pub data Row { span: Span, rating: Rating, paths: List<Int> }
+
+pub fn row_for(winding: Winding) -> Row {
+  claim result.span == winding.stator.span and result.rating == rating.rate(winding)
+  claim result.paths == parallel.splits(winding).map(split => split.groups)
+  claim never panics
+  claim terminates
+
+  Row {
+    span: winding.stator.span,
+    rating: rating.rate(winding),
+    paths: parallel.splits(winding).map(split => split.groups),
+  }
+}
+
+// The span is at most slots / poles, rounded up, and wouldn't be refused.
+pub spec fn is_compared(core: Core, span: Int) -> Bool {
+  1 <= span < core.slots
+    and (span - 1) * core.poles < core.slots
+    and conditions.refusal(core.with_span(span)) is none
+}
+
+// Returns a row for each span that's compared, shortest first.
+pub fn compare(core: Core) -> List<Row> {
+  require conditions.core_refusal(core) is none
+
+  // A core that isn't refused always has a span to choose.
+  claim not result.is_empty()
+
+  // Each span that's compared has one row, and there's no other row.
+  claim every span in 1..core.slots {
+    result.any(row => row.span == span) == is_compared(core, span)
+  }
+
+  claim every at in 1..result.size { result[at - 1].span < result[at].span }
+
+  // Each row is for the winding that its span would get if it were typed.
+  claim every row in result {
+    is_compared(core, row.span) and row == row_for(Winding(core.with_span(row.span)))
+  }
+
+  claim never panics
+  claim terminates
+
+  var rows = List<Row>()
+  for span in 1..=core.slots.ceil_div(core.poles) {
+    stator = core.with_span(span)
+    if conditions.refusal(stator) is none { rows.push(row_for(Winding(stator))) }
+  }
+
+  rows
+}
+
+// The row's factor is at least nine tenths of the table's highest.
+spec fn may_be_chosen(rows: [Row], row: Row) -> Bool {
+  every other in rows { 10 * row.rating.factor >= 9 * other.rating.factor }
+}
+
+spec fn are_lower(these: Harmonics, those: Harmonics) -> Bool {
+  these is :hundredths(few)
+    and (those is :over_limit or (those is :hundredths(many) and few < many))
+}
+
+spec fn beats(row: Row, other: Row) -> Bool {
+  if row.rating.harmonics != other.rating.harmonics {
+    return are_lower(row.rating.harmonics, other.rating.harmonics)
+  }
+
+  if row.rating.factor != other.rating.factor { return row.rating.factor > other.rating.factor }
+  row.span < other.span
+}
+
+// The row with the least of these is the best.
+fn rank(row: Row) -> (Int, Int, Int) {
+  harmonics = match row.rating.harmonics {
+    :hundredths(hundredths) => hundredths
+    :over_limit => Int.max_value()
+  }
+
+  (harmonics, -Int(row.rating.factor), row.span)
+}
+
+pub fn choose(rows: [Row]) -> Span {
+  require not rows.is_empty()
+
+  // The chosen span is in the table, and no other row beats it.
+  claim any chosen in rows {
+    chosen.span == result and may_be_chosen(rows, chosen) and every row in rows {
+      if may_be_chosen(rows, row) { not beats(row, chosen) }
+    }
+  }
+
+  claim never panics
+  claim terminates
+
+  highest = rows.max_by(row => row.rating.factor) else panic("the table has a row")
+  strong = rows.filter(row => 10 * Int(row.rating.factor) >= 9 * Int(highest.rating.factor))
+  best = strong.min_by(rank) else panic("the highest factor may be chosen")
+  best.span
+}

@@ -2,14 +2,15 @@
 
 Decides whether a stripped motor core can take a balanced three-phase winding. It prints where every
 coil goes and which groups can be connected in parallel, or the divisibility condition that fails.
+It rates the winding, and can choose the coil span.
 
-Build it with `stet build`, which writes tmp/main. All four options are required:
+Build it with `stet build`, which writes tmp/main. Only `--span` may be left out:
 
 | Option | Meaning |
 |-|-|
 | `--slots` | The slots in the core, from 1 to 2000 |
 | `--poles` | The magnetic poles, an even number |
-| `--span` | The slots that a coil steps over. A coil from slot 1 to slot 8 has a span of 7 |
+| `--span` | The slots that a coil steps over. A coil from slot 1 to slot 8 has a span of 7. Optional |
 | `--layers` | The coil sides in each slot: 1 or 2 |
 
 ```
@@ -78,6 +79,32 @@ keep a running total of the slots' currents (in sides add, out sides subtract), 
 mean. That's a staircase with one equally wide step for each slot. Divide its mean square by that of
 its Fourier component with the requested number of poles, and subtract 1. A percentage that would
 print as more than 999.99% is shown as `over 999.99%`.
+
+## Choosing the span
+Without `--span`, the command compares the spans from 1 up to slots / poles, rounded up, and leaves
+out those that it would refuse. It prints their figures and safe numbers of paths, its choice, and
+then the whole report that you'd get by typing that span.
+
+```
+$ tmp/main --slots 18 --poles 4 --layers 1
+Spans for 18 slots, 4 poles, 1 layer
+Span  Factor  Harmonics  Paths
+   1   0.328    126.14%  1
+   3   0.831     88.12%  1
+   5   0.945     18.20%  1
+Chosen: span 5
+
+Balanced three-phase winding: 18 slots, 4 poles, span 5, 1 layer
+...
+```
+
+The choice goes by the figures as they're printed, so you can check it by eye:
+1. Only a span whose factor is at least nine tenths of the table's highest may be chosen.
+2. Of those, it takes the lowest harmonics. All that are `over 999.99%` are equal.
+3. On a tie, it takes the higher factor, and then the shorter span, which uses less wire.
+
+If no span can wind the core, it prints the usual refusal with no span in its heading, and exits
+with 1. A span that you give is always used, however poor, and no table of spans is printed.
 
 ## How sure it is
 **Proved,** for 1 to 2000 slots and any number of poles:

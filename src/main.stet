@@ -1,4 +1,4 @@
-// winding --slots N --poles N --span N --layers N
+// winding --slots N --poles N [--span N] --layers N
 //
 // Exits with 0 for a winding, 1 if there is none, 2 for a mistake in the command line, and 3 if
 // output was lost.
@@ -6,16 +6,17 @@ import cli
 import io
 import ./conditions
 import ./report
-import ./stator { LayerCount, PoleCount, SlotCount, Span, Stator }
+import ./stator { Core, LayerCount, PoleCount, SlotCount, Span }
 import ./winding { Winding }
 
-// Lays out a balanced three-phase winding, or says why there is none.
+// Lays out a balanced three-phase winding, or says why there is none. With no --span, it compares
+// the spans and chooses one.
 data Options {
   slots: SlotCount,    // slots in the core: 1 to 2000
   poles: PoleCount,    // magnetic poles (not pole pairs)
-  span: Span,          // slots that a coil steps over: from slot 1 to slot 8 is 7
+  span: Span?,         // slots that a coil steps over: from slot 1 to slot 8 is 7 (optional)
   layers: LayerCount,  // coil sides in each slot: 1 or 2
-} where span < slots, "--span has to be less than --slots"
+} where if span is some(given) { given < slots }, "--span has to be less than --slots"
 
 Options is cli.Cli
 
@@ -34,18 +35,26 @@ fn print(text: Str, exit_code: u8) -> u8 {
   exit_code
 }
 
-spec fn requested(options: Options) -> Stator {
-  Stator { slots: options.slots, poles: options.poles, span: options.span, layers: options.layers }
+spec fn requested(options: Options) -> Core {
+  Core { slots: options.slots, poles: options.poles, layers: options.layers }
 }
 
 fn main() -> u8 {
   // The report and the exit code are for the core that was asked about.
   claim before print(text, exit_code) {
     any cli.read<Options>(_, _, _, _, _) returned options {
-      stator = requested(options)
-      match conditions.refusal(stator) {
-        some(refusal) => exit_code == 1 and text == report.refused(stator, refusal)
-        none => exit_code == 0 and text == report.layout(Winding(stator))
+      core = requested(options)
+      if options.span is some(span) {
+        stator = core.with_span(span)
+        match conditions.refusal(stator) {
+          some(refusal) => exit_code == 1 and text == report.refused(stator, refusal)
+          none => exit_code == 0 and text == report.layout(Winding(stator))
+        }
+      } else {
+        match conditions.core_refusal(core) {
+          some(refusal) => exit_code == 1 and text == report.refused_core(core, refusal)
+          none => exit_code == 0 and text == report.comparison(core)
+        }
       }
     }
   }
@@ -71,7 +80,16 @@ fn main() -> u8 {
     return cli.report(e)
   }
 
-  stator = Stator { slots, poles, span, layers }
+  core = Core { slots, poles, layers }
+  given = span else {
+    if conditions.core_refusal(core) is some(refusal) {
+      return print(report.refused_core(core, refusal), 1)
+    }
+
+    return print(report.comparison(core), 0)
+  }
+
+  stator = core.with_span(given)
   if conditions.refusal(stator) is some(refusal) {
     return print(report.refused(stator, refusal), 1)
   }

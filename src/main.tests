@@ -1,5 +1,6 @@
 // These tests run the real main on a simulated machine.
 import server/scenarios { CommandResult, run_command, start_command }
+import ./stator { Stator }
 
 fn with_tool(scene: fn()) { scenarios.run(main, autostart: false, scene) }
 
@@ -315,6 +316,149 @@ test "refuses a span of a whole electrical turn" with scenarios {
     """)
 }
 
+test "with no span, compares those that aren't refused, and lays out the best" with scenarios {
+  expect_output("--slots 18 --poles 4 --layers 1", 0, """
+    Spans for 18 slots, 4 poles, 1 layer
+    Span  Factor  Harmonics  Paths
+       1   0.328    126.14%  1
+       3   0.831     88.12%  1
+       5   0.945     18.20%  1
+    Chosen: span 5
+
+    Balanced three-phase winding: 18 slots, 4 poles, span 5, 1 layer
+    Coils: 9, with 3 in each phase
+    Span: slot 1 to slot 6, or 5/9 of an electrical turn (full pitch is 1/2)
+    Winding factor: 0.945, with harmonics of 18.20%
+    Repeating section: 18 slots and 4 poles, once around the core
+
+    Coils (current enters at the in slot, and leaves at the out slot)
+    Coil  In slot  Out slot  Direction
+    A1          1         6  forward
+    A2         10         5  reverse
+    A3          9        14  forward
+    B1         13        18  forward
+    B2          4        17  reverse
+    B3          3         8  forward
+    C1          7        12  forward
+    C2         16        11  reverse
+    C3         15         2  forward
+
+    Parallel groups (a group's coils are in series, each one's out to the next one's in)
+    Paths  Groups
+        1  A1-A3
+        1  B1-B3
+        1  C1-C3
+
+    Slots (angles are in electrical turns)
+    Slot  Angle  Coil
+       1      0  A1 in
+       2    1/9  C3 out
+       3    2/9  B3 in
+       4    1/3  B2 in
+       5    4/9  A2 out
+       6    5/9  A1 out
+       7    2/3  C1 in
+       8    7/9  B3 out
+       9    8/9  A3 in
+      10      0  A2 in
+      11    1/9  C2 out
+      12    2/9  C1 out
+      13    1/3  B1 in
+      14    4/9  A3 out
+      15    5/9  C3 in
+      16    2/3  C2 in
+      17    7/9  B2 out
+      18    8/9  B1 out
+    """)
+}
+
+fn expect_choice(arguments: Str, span: Int, lines: Str) {
+  with_tool(() => {
+    typed = run_command("{arguments} --span {span}")
+    expect run_command(arguments)
+      == CommandResult { exit_code: 0, stdout: "{lines}\n\n{typed.stdout}" }
+  })
+}
+
+test "chooses the lowest harmonics" with scenarios {
+  expect_choice("--slots 36 --poles 4 --layers 2", 7, """
+    Spans for 36 slots, 4 poles, 2 layers
+    Span  Factor  Harmonics  Paths
+       1   0.167      9.66%  1, 2, 4
+       2   0.328      3.65%  1, 2, 4
+       3   0.480      1.41%  1, 2, 4
+       4   0.617      1.37%  1, 2, 4
+       5   0.735      1.43%  1, 2, 4
+       6   0.831      1.41%  1, 2, 4
+       7   0.902      1.11%  1, 2, 4
+       8   0.945      1.15%  1, 2, 4
+       9   0.960      1.41%  1, 2, 4
+    Chosen: span 7
+    """)
+}
+
+test "passes over a weak span, though its harmonics are lower" with scenarios {
+  expect_choice("--slots 15 --poles 8 --layers 2", 2, """
+    Spans for 15 slots, 8 poles, 2 layers
+    Span  Factor  Harmonics  Paths
+       1   0.711     38.85%  1
+       2   0.951     39.56%  1
+    Chosen: span 2
+    """)
+}
+
+test "chooses the highest factor where the harmonics are the same" with scenarios {
+  expect_choice("--slots 12 --poles 4 --layers 2", 3, """
+    Spans for 12 slots, 4 poles, 2 layers
+    Span  Factor  Harmonics  Paths
+       1   0.500      9.66%  1, 2, 4
+       2   0.866      9.66%  1, 2, 4
+       3   1.000      9.66%  1, 2, 4
+    Chosen: span 3
+    """)
+}
+
+test "chooses the shorter of two spans with the same figures" with scenarios {
+  expect_choice("--slots 24 --poles 4 --layers 1", 5, """
+    Spans for 24 slots, 4 poles, 1 layer
+    Span  Factor  Harmonics  Paths
+       1   0.259    104.63%  1, 2, 4
+       2   0.483     76.30%  1, 2
+       3   0.707      9.66%  1, 2, 4
+       4   0.837     76.30%  1
+       5   0.966      2.84%  1, 2, 4
+       6   0.966      2.84%  1, 2
+    Chosen: span 5
+    """)
+}
+
+test "lines up harmonics that are over the limit" with scenarios {
+  expect_choice("--slots 3 --poles 8 --layers 2", 1, """
+    Spans for 3 slots, 8 poles, 2 layers
+    Span  Factor     Harmonics  Paths
+       1   0.866  over 999.99%  1
+    Chosen: span 1
+    """)
+}
+
+test "refuses a core that no span can wind, with no span in the heading" with scenarios {
+  expect_output("--slots 9 --poles 4 --layers 1", 1, """
+    No balanced three-phase winding: 9 slots, 4 poles, 1 layer
+    For one layer, the slot count has to be divisible by 2.
+    9 is not divisible by 2.
+    A slot would be left empty, whatever the span. Try two layers.
+    """)
+}
+
+test "refuses a core of one slot" with scenarios {
+  expect_output("--slots 1 --poles 2 --layers 2", 1, """
+    No balanced three-phase winding: 1 slots, 2 poles, 2 layers
+    The slot count has to be divisible by 3 x gcd(slots, pole pairs).
+    1 is not divisible by 3 x gcd(1, 1) = 3.
+    The phases can't be a third of a turn apart, whatever the span or layers.
+    """)
+}
+
 table Mistake    | arguments: Str                               | message: Str {
   no_slots       | "--slots 0 --poles 4 --span 1 --layers 2"    | "--slots: has to be from 1 to 2000"
   odd_poles      | "--slots 36 --poles 3 --span 7 --layers 2"   | "--poles: has to be even, and at least 2"
@@ -326,6 +470,9 @@ table Mistake    | arguments: Str                               | message: Str {
   no_layers      | "--slots 36 --poles 4 --span 7 --layers 0"   | "--layers: has to be 1 or 2"
   three_layers   | "--slots 36 --poles 4 --span 7 --layers 3"   | "--layers: has to be 1 or 2"
   missing_option | "--slots 36 --poles 4 --span 7"              | "--layers is needed"
+  missing_slots  | "--poles 4 --layers 2"                       | "--slots is needed"
+  missing_poles  | "--slots 36 --layers 2"                      | "--poles is needed"
+  span_one_slot  | "--slots 1 --poles 2 --span 1 --layers 2"    | "--span has to be less than --slots"
 }
 
 test "a mistake in the command line is named, and exits with 2" with scenarios {

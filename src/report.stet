@@ -3,7 +3,8 @@ import unicode
 import ./conditions { CoreRefusal, Refusal }
 import ./parallel { Split }
 import ./rating { Harmonics, Rating }
-import ./stator { Core, Stator }
+import ./spans { Row }
+import ./stator { Core, Span, Stator }
 import ./winding { Phase, Winding }
 
 // Writes a fraction in its lowest terms.
@@ -195,4 +196,43 @@ pub fn layout(winding: Winding) -> Text {
   claim terminates
 
   [summary(winding), coil_table(winding), parallel_table(winding), slot_table(winding)].join("\n")
+}
+
+fn span_cells(row: Row) -> List<Text> {
+  [
+    "{row.span}",
+    factor_text(row.rating.factor),
+    harmonics_text(row.rating.harmonics),
+    row.paths.map(paths => "{paths}").join(", "),
+  ]
+}
+
+fn span_table(core: Core, rows: [Row], chosen: Span) -> Text {
+  // Below its heading, the table has every row, in order.
+  claim any unicode.format_table(cells, _) returned text {
+    cells.size > 0 and cells[1..] == rows.map(span_cells) and result.contains(text)
+  }
+
+  var cells: List<List<Text>> = [["Span", "Factor", "Harmonics", "Paths"]]
+  cells.append(rows.map(span_cells))
+  "Spans for {core_heading(core)}\n"
+    + unicode.format_table(cells, [:right, :right, :right, :left])
+    + "Chosen: span {chosen}\n"
+}
+
+// Returns the table of spans, and the report for the one that's chosen.
+pub fn comparison(core: Core) -> Text {
+  require conditions.core_refusal(core) is none
+
+  // The report under the table is exactly the one for typing the chosen span.
+  spec compared = spans.compare(core)
+  spec best = spans.choose(compared)
+  claim result == span_table(core, compared, best) + "\n" + layout(Winding(core.with_span(best)))
+
+  claim never panics
+  claim terminates
+
+  rows = spans.compare(core)
+  chosen = spans.choose(rows)
+  span_table(core, rows, chosen) + "\n" + layout(Winding(core.with_span(chosen)))
 }

@@ -30,6 +30,7 @@ expect_text err 'has to be even'
 expect_exit 0 "$PROGRAM" --help
 expect_text out usage
 expect_text out 'slots in the core: 1 to 2000'
+expect_text out 'is 7 (optional)'
 
 # A slip on the slot count is turned away at once.
 for slots in 19980000 281474976710655 9223372036854775807; do
@@ -47,9 +48,21 @@ for layers in 1 2; do
   [ "$filled" = 1998 ] || { echo "only $filled slots hold $layers coil sides"; exit 1; }
 done
 
+# The longest tables of spans. The report under each is the one for typing the chosen span.
+for layers in 1 2; do
+  expect_exit 0 timeout 10 "$PROGRAM" --slots 1998 --poles 2 --layers "$layers"
+  rows=$(grep -c '%  1' out)
+  [ "$rows" = $((layers == 1 ? 500 : 999)) ] || { echo "the table has $rows spans"; exit 1; }
+  span=$(sed -n 's/^Chosen: span //p' out)
+  sed '1,/^$/d' out > report
+  expect_exit 0 timeout 5 "$PROGRAM" --slots 1998 --poles 2 --span "$span" --layers "$layers"
+  cmp out report
+done
+
 # The largest pole count doesn't overflow, and nor do the largest counts that are refused.
 expect_exit 0 "$PROGRAM" --slots 9 --poles 9223372036854775804 --span 1 --layers 2
 expect_exit 0 timeout 5 "$PROGRAM" --slots 1998 --poles 9223372036854775804 --span 1997 --layers 2
+expect_exit 0 timeout 5 "$PROGRAM" --slots 1998 --poles 9223372036854775804 --layers 2
 expect_exit 1 timeout 5 "$PROGRAM" --slots 2000 --poles 9223372036854775806 --span 1999 --layers 1
 
 if [ -w /dev/full ]; then

@@ -553,6 +553,40 @@ test "so does any pole count, on a core that's near the limit on either side" (
   expect_answered(slots, poles, 1 + Int(reach) % (slots - 1), layers)
 }
 
+fn expect_answered_with_no_span(slots: Int, poles: Int, layers: Int) {
+  with_tool(() => {
+    result = run_command("--slots {slots} --poles {poles} --layers {layers}")
+    if slots is 1..=2000 and poles >= 2 and poles % 2 == 0 and layers is 1 | 2 {
+      has_span = any span in 1..slots {
+        conditions.refusal(Stator { slots, poles, span, layers }) is none
+      }
+
+      opening = if has_span { "Spans for" } else { "No balanced three-phase winding:" }
+      expect result.exit_code == Int(not has_span) and result.stderr == ""
+      expect result.stdout.starts_with("{opening} {slots} slots, {poles} poles, {layers} layer")
+    } else {
+      expect result.exit_code == 2 and result.stdout == "" and result.stderr.lines().size == 1
+    }
+  })
+}
+
+test "with no span, any three numbers get a choice, a refusal or a one-line mistake" (
+  slots: Int,
+  poles: Int,
+  layers: Int,
+) with scenarios {
+  set_time_limit(120s)
+  expect_answered_with_no_span(slots, poles, layers)
+}
+
+test "with no span, a core is only turned away if each of its spans would be" (
+  size: u8,
+  poles: PoleCount,
+  layers: LayerCount,
+) with scenarios {
+  expect_answered_with_no_span(1 + Int(size), poles, layers)
+}
+
 test "a reader that goes away ends the tool with 141" with scenarios {
   with_tool(() => {
     process = start_command("--slots 36 --poles 4 --span 7 --layers 2")

@@ -128,6 +128,12 @@ with 1. A span that you give is always used, however poor, and no table of spans
 - Each slot's angle is worked out exactly.
 - A refusal names the first condition that fails. No choice of slots and directions could then fill
   the core with three phases that have a voltage and are a third of a turn apart, coil for coil.
+- With no span, a core is only refused if no span at all could wind it, in that same sense.
+- The table of spans has one row for each span up to slots / poles, rounded up, that isn't refused,
+  shortest first, and no other. A row's figures and numbers of paths are worked out from the very
+  winding that its span would get if it were typed.
+- The chosen span is in the table, its factor is at least nine tenths of the highest, and no other
+  such row beats it. The report under the table is exactly the one for typing that span.
 
 src/balance.stet defines the words that these claims use, and the longer arguments are in
 src/proofs/. Each run also counts the coil sides in every slot, though that check is proved to pass.
@@ -136,6 +142,8 @@ src/proofs/. Each run also counts the coil sides in every slot, though that chec
 - They begin once the command line has been read. They cover the coils, groups and section that the
   report is written from, and which rows its table of parallel groups has. The coil names in those
   rows, the lining up of rows as text, and the rest of the report's text are only tested.
+- The two figures are worked out in floating point. Their values, their rounding and how they're
+  written are only tested. The proofs about the choice take the rounded figures as given.
 - The proof about refusals leaves out phases that match only in their total voltage, and not coil for
   coil. Nothing here, proved or tested, is about coils of mixed spans.
 - A coil's voltage is taken to be an angle of the main wave. That groups which lie alike have equal
@@ -150,6 +158,12 @@ src/proofs/. Each run also counts the coil sides in every slot, though that chec
   twelve larger cores up to 216 slots, with up to 24 poles and the usual spans, and for random pole
   counts of any size. They're checked for their summary lines, coil numbers, slot contents, spans,
   angles, balance, numbers of paths, and the voltages and inductances of parallel groups.
+- Both figures match a model that follows their definitions, in each of those reports and for random
+  cores of any allowed size. The factors that are exactly halfway are tried too, and so are the
+  figures that come nearest to halfway, which a one-off search of every request found.
+- Each printed row of a table of spans matches the text of that span's own report, and the choice is
+  made again from the printed figures. That's for every core up to 72 slots with up to four poles a
+  slot, and for some of 216 and 360 slots.
 - The printed numbers of paths are also read back for random cores of any allowed size, and for a core
   that has each possible number: up to 666 with two layers, and 333 with one.
 - The arithmetic that a refusal prints is right, for every request up to 72 slots.
@@ -157,7 +171,8 @@ src/proofs/. Each run also counts the coil sides in every slot, though that chec
   voltage (up to 48 slots), or identical groups for another number of paths (up to 72).
 - Mistakes in the command line, lost output and the exit codes.
 - Requests are answered promptly. Random numbers of any size are tried for all four options, and the
-  built command is timed on the largest cores and on slot counts far over the limit.
+  built command is timed on the largest cores, with and without a span, and on slot counts far over
+  the limit.
 
 In these tests, "every request" means every span, both layer counts, and up to two poles a slot. The
-angles start again after that.
+angles start again after that, though the harmonics go on growing.

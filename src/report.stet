@@ -208,9 +208,11 @@ fn span_cells(row: Row) -> List<Text> {
 }
 
 fn span_table(core: Core, rows: [Row], chosen: Span) -> Text {
-  // Below its heading, the table has every row, in order.
+  // Below its heading, the table has every row, in order, and then the choice.
   claim any unicode.format_table(cells, _) returned text {
-    cells.size > 0 and cells[1..] == rows.map(span_cells) and result.contains(text)
+    cells.size > 0
+      and cells[1..] == rows.map(span_cells)
+      and result == "Spans for {core_heading(core)}\n" + text + "Chosen: span {chosen}\n"
   }
 
   var cells: List<List<Text>> = [["Span", "Factor", "Harmonics", "Paths"]]

@@ -51,7 +51,15 @@ pub fn compare(core: Core) -> List<Row> {
   claim terminates
 
   var rows = List<Row>()
-  for span in 1..=core.slots.ceil_div(core.poles) {
+  for span in 1..core.slots.ceil_div(core.poles) + 1 {
+    invariant every row in rows { row.span < span and is_compared(core, row.span) }
+    invariant every row in rows { row == row_for(Winding(core.with_span(row.span))) }
+    invariant every shorter in 1..span {
+      if is_compared(core, shorter) { rows.any(row => row.span == shorter) }
+    }
+
+    invariant every at in 1..rows.size { rows[at - 1].span < rows[at].span }
+
     stator = core.with_span(span)
     if conditions.refusal(stator) is none { rows.push(row_for(Winding(stator))) }
   }

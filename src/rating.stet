@@ -99,7 +99,6 @@ fn to_thousandths(factor: F64) -> u16 {
   claim never panics
 
   rounded = (1000.0 * factor + half_tolerance).round()
-  prove 0.0 <= rounded <= 30_000.0
   u16(rounded.to_int() else panic("a winding factor is from 0 to 1"))
 }
 

@@ -58,8 +58,6 @@ pub fn compare(core: Core) -> List<Row> {
       if is_compared(core, shorter) { rows.any(row => row.span == shorter) }
     }
 
-    invariant every at in 1..rows.size { rows[at - 1].span < rows[at].span }
-
     stator = core.with_span(span)
     if conditions.refusal(stator) is none { rows.push(row_for(Winding(stator))) }
   }

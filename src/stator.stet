@@ -17,11 +17,16 @@ pub data Stator { slots: SlotCount, poles: PoleCount, span: Span, layers: LayerC
 
 pub fn Core.with_span(self, span: Span) -> Stator {
   require span < @slots
+  claim result.core() == self and result.span == span
 
   Stator { slots: @slots, poles: @poles, span, layers: @layers }
 }
 
-pub fn Stator.core(self) -> Core { Core { slots: @slots, poles: @poles, layers: @layers } }
+pub fn Stator.core(self) -> Core {
+  claim result.slots == @slots and result.poles == @poles and result.layers == @layers
+
+  Core { slots: @slots, poles: @poles, layers: @layers }
+}
 
 pub fn Core.pole_pairs(self) -> Int { @poles / 2 }
 

@@ -21,6 +21,9 @@ None.
     choice, which go by the figures as they're printed.
 11. Each row agrees with that span's own report, and the report under the table is exactly what I'd
     get by typing the chosen span.
+12. Each phase's coils add up to exactly the turns of wire that I asked for.
+13. Every coil has at least one turn, and no two coils differ by more than one.
+14. Without `--turns`, every report and refusal is as it was before there was such an option.
 
 ## Other rules
 - There are 1 or 2 layers only.
@@ -45,6 +48,10 @@ None.
 - Equal voltages aren't enough for groups in parallel. They also have to lie alike around the core,
   so that their inductances match. So one layer with 24 slots, 8 poles and a span of 2 is offered
   2 paths and not 4.
+- With `--turns`, groups in parallel also need the same turns, coil for coil (rule 3). So a number of
+  paths is only offered if it divides the turns, in the report and in the table of spans (rule 11).
+- The fewest turns allowed, slots x layers / 6, isn't rounded down. So 25 slots in two layers need 9
+  turns, and 8 is a mistake in the command line, though that core would be refused anyway.
 - The numbers of paths are listed fewest first, each with one row for A, one for B and one for C.
 - The repeating section is the shortest that repeats with the same directions. With one layer, it may
   be longer than slots / gcd(slots, pole pairs).

@@ -8,6 +8,7 @@ pub type SlotCount = Int where 1 <= it <= 2000, "has to be from 1 to 2000"
 pub type PoleCount = Int where it >= 2 and it % 2 == 0, "has to be even, and at least 2"
 pub type Span = Int where it >= 1, "has to be at least 1"
 pub type LayerCount = Int where 1 <= it <= 2, "has to be 1 or 2"
+pub type TurnCount = Int where 1 <= it <= 1_000_000, "has to be from 1 to 1000000"
 
 // What the technician knows before a span has been picked.
 pub data Core { slots: SlotCount, poles: PoleCount, layers: LayerCount }

@@ -38,8 +38,30 @@ fn can_split(stator: Stator, coils: [Coil], split: Split) -> Bool {
   true
 }
 
+// Each group has the same turns of wire as the first, coil for coil. A group with more turns would
+// have a higher voltage, and would drive a current around the others.
+spec fn are_wound_alike(winding: Winding, split: Split) -> Bool {
+  if winding.coil_turns is some(shares) {
+    split.coils_per_group > 0
+      and every at, turns in shares { turns == shares[at % split.coils_per_group] }
+  }
+}
+
+fn can_split_turns(winding: Winding, split: Split) -> Bool {
+  require split.coils_per_group > 0
+  claim result == are_wound_alike(winding, split)
+
+  shares = winding.coil_turns else return true
+  for at, turns in shares {
+    if turns != shares[at % split.coils_per_group] { return false }
+  }
+
+  true
+}
+
 spec fn is_safe(winding: Winding, split: Split) -> Bool {
-  every phase in Phase.all { are_identical(winding.stator, winding.coils(phase), split) }
+  are_wound_alike(winding, split)
+    and every phase in Phase.all { are_identical(winding.stator, winding.coils(phase), split) }
 }
 
 // Returns the splits from the fewest groups to the most. The first has all the coils in series.
@@ -62,9 +84,8 @@ pub fn splits(winding: Winding) -> List<Split> {
   var found = List<Split>()
   for groups in 1..=coil_count {
     split = Split { groups, coils_per_group: coil_count / groups }
-    if Phase.all.all(phase => can_split(winding.stator, winding.coils(phase), split)) {
-      found.push(split)
-    }
+    lie_alike = Phase.all.all(phase => can_split(winding.stator, winding.coils(phase), split))
+    if lie_alike and can_split_turns(winding, split) { found.push(split) }
   }
 
   found

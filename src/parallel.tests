@@ -32,3 +32,20 @@ test "no other way to wind one layer has a number of paths that isn't offered" {
     expect (stator, group_counts(slots, poles, span, 1)) == (stator, possible_paths(stator))
   }
 }
+
+test "groups with unequal turns of wire aren't offered" {
+  (turns, paths) = each((200, "[1, 2, 4]"), (202, "[1, 2]"), (201, "[1]"), (5, "[1]"))
+  winding = Winding(Stator { slots: 12, poles: 4, span: 3, layers: 2, turns })
+  expect "{splits(winding).map(split => split.groups)}" == paths
+}
+
+test "a number of paths is kept just if it divides the turns, for every remainder up to 24 slots" {
+  for plain in windable(each(1..=8) * 3) {
+    coil_count = plain.slots * plain.layers / 6
+    for turns in coil_count..2 * coil_count {
+      stator = Stator { ..plain, turns }
+      offered = splits(Winding(stator)).map(split => split.groups)
+      expect (stator, offered) == (stator, possible_paths(stator))
+    }
+  }
+}

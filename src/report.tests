@@ -274,7 +274,7 @@ fn numbers_in(line: Str) -> List<Int> {
 
 // Checks that the line's numbers are the request's, and that its arithmetic is right.
 fn expect_failed_condition(stator: Stator, line: Str) {
-  Stator { slots, poles, span, layers } = stator
+  Stator { slots, poles, span, layers, .. } = stator
   expect match numbers_in(line) {
     [count, 3, again, pairs, divisor] => [count, again, pairs] == [slots, slots, poles / 2]
       and divisor == 3 * slots.gcd(pairs)
@@ -337,7 +337,7 @@ fn choice_by_eye(rows: [List<Text>]) -> Int {
 }
 
 fn expect_true_comparison(core: Core) {
-  Core { slots, poles, layers } = core
+  Core { slots, poles, layers, .. } = core
   var expected = List<List<Text>>()
   for span in 1..slots {
     if i128(span - 1) * poles >= slots { break }

@@ -10,23 +10,36 @@ pub type Span = Int where it >= 1, "has to be at least 1"
 pub type LayerCount = Int where 1 <= it <= 2, "has to be 1 or 2"
 pub type TurnCount = Int where 1 <= it <= 1_000_000, "has to be from 1 to 1000000"
 
-// What the technician knows before a span has been picked.
-pub data Core { slots: SlotCount, poles: PoleCount, layers: LayerCount }
+// A phase has slots x layers / 6 coils, and none may be left empty.
+pub fn are_enough_turns(turns: TurnCount?, slots: SlotCount, layers: LayerCount) -> Bool {
+  if turns is some(given) { 6 * given >= slots * layers } else { true }
+}
 
-pub data Stator { slots: SlotCount, poles: PoleCount, span: Span, layers: LayerCount }
-  where span < slots
+// What the technician knows before a span has been picked. `turns` is the turns of wire in one
+// phase, all its coils together.
+pub data Core { slots: SlotCount, poles: PoleCount, layers: LayerCount, turns: TurnCount? = none }
+  where are_enough_turns(turns, slots, layers)
+
+pub data Stator {
+  slots: SlotCount,
+  poles: PoleCount,
+  span: Span,
+  layers: LayerCount,
+  turns: TurnCount? = none,
+} where span < slots and are_enough_turns(turns, slots, layers)
 
 pub fn Core.with_span(self, span: Span) -> Stator {
   require span < @slots
   claim result.core() == self and result.span == span
 
-  Stator { slots: @slots, poles: @poles, span, layers: @layers }
+  Stator { slots: @slots, poles: @poles, span, layers: @layers, turns: @turns }
 }
 
 pub fn Stator.core(self) -> Core {
   claim result.slots == @slots and result.poles == @poles and result.layers == @layers
+  claim result.turns == @turns
 
-  Core { slots: @slots, poles: @poles, layers: @layers }
+  Core { slots: @slots, poles: @poles, layers: @layers, turns: @turns }
 }
 
 pub fn Core.pole_pairs(self) -> Int { @poles / 2 }

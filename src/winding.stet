@@ -11,6 +11,7 @@ import ./deal
 import ./divisors { divides, step_back }
 import ./pattern { Pattern, starts_fill_slots, starts_repeat }
 import ./stator { Stator }
+import ./wire
 
 pub table Phase | letter: Str {
   a             | "A"
@@ -22,6 +23,8 @@ pub table Phase | letter: Str {
 pub type Winding {
   pub readonly stator: Stator,
   pub readonly section_count: Int,
+  // The turns of wire in a phase's coils, in order, if any were asked for. All phases have these.
+  pub readonly coil_turns: List<Int>?,
   a: List<Coil>,
   b: List<Coil>,
   c: List<Coil>,
@@ -52,6 +55,17 @@ pub type Winding {
   }
   claim every distance in 1..@stator.slots / @section_count {
     not repeat_after(@stator, @coils(:a), distance)
+  }
+
+  // Each phase's coils add up to exactly the turns that were asked for. Every coil has at least one
+  // turn, and no two coils differ by more than one.
+  claim (@coil_turns is none) == (@stator.turns is none)
+  claim if @coil_turns is some(shares) {
+    @stator.turns == shares.sum()
+      and (every phase in Phase.all { @coils(phase).size == shares.size })
+      and every one in shares {
+        one >= 1 and every other in shares { one - other <= 1 }
+      }
   }
 
 fn fills_every_slot(stator: Stator, coils: [Coil]) -> Bool {
@@ -99,7 +113,8 @@ pub fn Winding.new(stator: Stator) -> Winding {
 
   if not fills_every_slot(stator, a + b + c) { panic("the three phases fill every slot") }
 
-  Winding { stator, section_count: pattern.section_count(), a, b, c }
+  coil_turns = stator.turns.map(turns => wire.share(turns, a.size))
+  Winding { stator, section_count: pattern.section_count(), coil_turns, a, b, c }
 }
 
 // Returns a phase's coils in the order that they're connected in series.

@@ -54,3 +54,9 @@ test "so do larger cores" (size: u8, pairs: u8, reach: u16, layers: LayerCount) 
   stator = Stator { slots, poles: 2 * (Int(pairs) + 1), span: 1 + Int(reach) % (slots - 1), layers }
   if conditions.refusal(stator) is none { expect_balanced(stator) }
 }
+
+test "a winding has turns in its coils only if they were asked for" {
+  stator = Stator { slots: 18, poles: 4, span: 5, layers: 1 }
+  expect Winding(stator).coil_turns is none
+  expect Winding(Stator { ..stator, turns: 100 }).coil_turns is some([34, 33, 33])
+}

@@ -1,4 +1,4 @@
-// winding --slots N --poles N [--span N] --layers N
+// winding --slots N --poles N [--span N] --layers N [--turns N]
 //
 // Exits with 0 for a winding, 1 if there is none, 2 for a mistake in the command line, and 3 if
 // output was lost.
@@ -6,7 +6,7 @@ import cli
 import io
 import ./conditions
 import ./report
-import ./stator { Core, LayerCount, PoleCount, SlotCount, Span }
+import ./stator { Core, LayerCount, PoleCount, SlotCount, Span, TurnCount, are_enough_turns }
 import ./winding { Winding }
 
 // Lays out a balanced three-phase winding, or says why there is none. With no --span, it compares
@@ -16,7 +16,11 @@ data Options {
   poles: PoleCount,    // magnetic poles (not pole pairs)
   span: Span?,         // slots that a coil steps over: from slot 1 to slot 8 is 7 (optional)
   layers: LayerCount,  // coil sides in each slot: 1 or 2
-} where if span is some(given) { given < slots }, "--span has to be less than --slots"
+  turns: TurnCount?,   // turns of wire in all the coils of one phase: 1 to 1000000 (optional)
+}
+  where if span is some(given) { given < slots }, "--span has to be less than --slots",
+    are_enough_turns(turns, slots, layers),
+    "--turns has to be at least slots x layers / 6, so that no coil is left empty"
 
 Options is cli.Cli
 
@@ -36,7 +40,7 @@ fn print(text: Str, exit_code: u8) -> u8 {
 }
 
 spec fn requested(options: Options) -> Core {
-  Core { slots: options.slots, poles: options.poles, layers: options.layers }
+  Core { slots: options.slots, poles: options.poles, layers: options.layers, turns: options.turns }
 }
 
 fn main() -> u8 {
@@ -76,11 +80,11 @@ fn main() -> u8 {
 
   claim never panics
 
-  Options { slots, poles, span, layers } = cli.read<Options>("winding") catch e {
+  Options { slots, poles, span, layers, turns } = cli.read<Options>("winding") catch e {
     return cli.report(e)
   }
 
-  core = Core { slots, poles, layers }
+  core = Core { slots, poles, layers, turns }
   given = span else {
     if conditions.core_refusal(core) is some(refusal) {
       return print(report.refused_core(core, refusal), 1)

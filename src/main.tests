@@ -459,6 +459,297 @@ test "refuses a core of one slot" with scenarios {
     """)
 }
 
+test "shares turns that divide evenly" with scenarios {
+  expect_output("--slots 12 --poles 4 --span 3 --layers 2 --turns 200", 0, """
+    Balanced three-phase winding: 12 slots, 4 poles, span 3, 2 layers
+    Coils: 12, with 4 in each phase
+    Turns of wire: 200 in each phase, with 50 in each coil
+    Span: slot 1 to slot 4, or 1/2 of an electrical turn (full pitch is 1/2)
+    Winding factor: 1.000, with harmonics of 9.66%
+    Repeating section: 6 slots and 2 poles, 2 times around the core
+
+    Coils (current enters at the in slot, and leaves at the out slot)
+    Coil  In slot  Out slot  Direction  Turns
+    A1          1         4  forward       50
+    A2          7         4  reverse       50
+    A3          7        10  forward       50
+    A4          1        10  reverse       50
+    B1          3         6  forward       50
+    B2          9         6  reverse       50
+    B3          9        12  forward       50
+    B4          3        12  reverse       50
+    C1          5         8  forward       50
+    C2         11         8  reverse       50
+    C3         11         2  forward       50
+    C4          5         2  reverse       50
+
+    Parallel groups (a group's coils are in series, each one's out to the next one's in)
+    Paths  Groups
+        1  A1-A4
+        1  B1-B4
+        1  C1-C4
+        2  A1-A2 | A3-A4
+        2  B1-B2 | B3-B4
+        2  C1-C2 | C3-C4
+        4  A1 | A2 | A3 | A4
+        4  B1 | B2 | B3 | B4
+        4  C1 | C2 | C3 | C4
+
+    Slots (angles are in electrical turns)
+    Slot  Angle  Top     Bottom
+       1      0  A1 in   A4 in
+       2    1/6  C4 out  C3 out
+       3    1/3  B1 in   B4 in
+       4    1/2  A2 out  A1 out
+       5    2/3  C1 in   C4 in
+       6    5/6  B2 out  B1 out
+       7      0  A3 in   A2 in
+       8    1/6  C2 out  C1 out
+       9    1/3  B3 in   B2 in
+      10    1/2  A4 out  A3 out
+      11    2/3  C3 in   C2 in
+      12    5/6  B4 out  B3 out
+    """)
+}
+
+test "gives the spare turn to the first coil" with scenarios {
+  expect_output("--slots 18 --poles 4 --span 5 --layers 1 --turns 100", 0, """
+    Balanced three-phase winding: 18 slots, 4 poles, span 5, 1 layer
+    Coils: 9, with 3 in each phase
+    Turns of wire: 100 in each phase, with 33 or 34 in each coil
+    Span: slot 1 to slot 6, or 5/9 of an electrical turn (full pitch is 1/2)
+    Winding factor: 0.945, with harmonics of 18.20%
+    Repeating section: 18 slots and 4 poles, once around the core
+
+    Coils (current enters at the in slot, and leaves at the out slot)
+    Coil  In slot  Out slot  Direction  Turns
+    A1          1         6  forward       34
+    A2         10         5  reverse       33
+    A3          9        14  forward       33
+    B1         13        18  forward       34
+    B2          4        17  reverse       33
+    B3          3         8  forward       33
+    C1          7        12  forward       34
+    C2         16        11  reverse       33
+    C3         15         2  forward       33
+
+    Parallel groups (a group's coils are in series, each one's out to the next one's in)
+    Paths  Groups
+        1  A1-A3
+        1  B1-B3
+        1  C1-C3
+
+    Slots (angles are in electrical turns)
+    Slot  Angle  Coil
+       1      0  A1 in
+       2    1/9  C3 out
+       3    2/9  B3 in
+       4    1/3  B2 in
+       5    4/9  A2 out
+       6    5/9  A1 out
+       7    2/3  C1 in
+       8    7/9  B3 out
+       9    8/9  A3 in
+      10      0  A2 in
+      11    1/9  C2 out
+      12    2/9  C1 out
+      13    1/3  B1 in
+      14    4/9  A3 out
+      15    5/9  C3 in
+      16    2/3  C2 in
+      17    7/9  B2 out
+      18    8/9  B1 out
+    """)
+}
+
+test "spreads the spare turns out, with no span given" with scenarios {
+  expect_output("--slots 15 --poles 8 --layers 2 --turns 103", 0, """
+    Spans for 15 slots, 8 poles, 2 layers
+    Span  Factor  Harmonics  Paths
+       1   0.711     38.85%  1
+       2   0.951     39.56%  1
+    Chosen: span 2
+
+    Balanced three-phase winding: 15 slots, 8 poles, span 2, 2 layers
+    Coils: 15, with 5 in each phase
+    Turns of wire: 103 in each phase, with 20 or 21 in each coil
+    Span: slot 1 to slot 3, or 8/15 of an electrical turn (full pitch is 1/2)
+    Winding factor: 0.951, with harmonics of 39.56%
+    Repeating section: 15 slots and 8 poles, once around the core
+
+    Coils (current enters at the in slot, and leaves at the out slot)
+    Coil  In slot  Out slot  Direction  Turns
+    A1          1         3  forward       21
+    A2          5         3  reverse       21
+    A3          5         7  forward       20
+    A4          9         7  reverse       21
+    A5          9        11  forward       20
+    B1          6         8  forward       21
+    B2         10         8  reverse       21
+    B3         10        12  forward       20
+    B4         14        12  reverse       21
+    B5         14         1  forward       20
+    C1         11        13  forward       21
+    C2         15        13  reverse       21
+    C3         15         2  forward       20
+    C4          4         2  reverse       21
+    C5          4         6  forward       20
+
+    Parallel groups (a group's coils are in series, each one's out to the next one's in)
+    Paths  Groups
+        1  A1-A5
+        1  B1-B5
+        1  C1-C5
+
+    Slots (angles are in electrical turns)
+    Slot  Angle  Top     Bottom
+       1      0  A1 in   B5 out
+       2   4/15  C4 out  C3 out
+       3   8/15  A2 out  A1 out
+       4    4/5  C5 in   C4 in
+       5   1/15  A3 in   A2 in
+       6    1/3  B1 in   C5 out
+       7    3/5  A4 out  A3 out
+       8  13/15  B2 out  B1 out
+       9   2/15  A5 in   A4 in
+      10    2/5  B3 in   B2 in
+      11    2/3  C1 in   A5 out
+      12  14/15  B4 out  B3 out
+      13    1/5  C2 out  C1 out
+      14   7/15  B5 in   B4 in
+      15  11/15  C3 in   C2 in
+    """)
+}
+
+test "keeps 2 paths where unequal coils make equal groups" with scenarios {
+  expect_output("--slots 12 --poles 10 --span 1 --layers 2 --turns 90", 0, """
+    Balanced three-phase winding: 12 slots, 10 poles, span 1, 2 layers
+    Coils: 12, with 4 in each phase
+    Turns of wire: 90 in each phase, with 22 or 23 in each coil
+    Span: slot 1 to slot 2, or 5/12 of an electrical turn (full pitch is 1/2)
+    Winding factor: 0.933, with harmonics of 96.83%
+    Repeating section: 12 slots and 10 poles, once around the core
+
+    Coils (current enters at the in slot, and leaves at the out slot)
+    Coil  In slot  Out slot  Direction  Turns
+    A1          1         2  forward       23
+    A2          3         2  reverse       22
+    A3          8         7  reverse       23
+    A4          8         9  forward       22
+    B1          9        10  forward       23
+    B2         11        10  reverse       22
+    B3          4         3  reverse       23
+    B4          4         5  forward       22
+    C1          5         6  forward       23
+    C2          7         6  reverse       22
+    C3         12        11  reverse       23
+    C4         12         1  forward       22
+
+    Parallel groups (a group's coils are in series, each one's out to the next one's in)
+    Paths  Groups
+        1  A1-A4
+        1  B1-B4
+        1  C1-C4
+        2  A1-A2 | A3-A4
+        2  B1-B2 | B3-B4
+        2  C1-C2 | C3-C4
+
+    Slots (angles are in electrical turns)
+    Slot  Angle  Top     Bottom
+       1      0  A1 in   C4 out
+       2   5/12  A2 out  A1 out
+       3    5/6  B3 out  A2 in
+       4    1/4  B4 in   B3 in
+       5    2/3  C1 in   B4 out
+       6   1/12  C2 out  C1 out
+       7    1/2  A3 out  C2 in
+       8  11/12  A4 in   A3 in
+       9    1/3  B1 in   A4 out
+      10    3/4  B2 out  B1 out
+      11    1/6  C3 out  B2 in
+      12   7/12  C4 in   C3 in
+    """)
+}
+
+test "takes as few turns as there are coils" with scenarios {
+  expect_output("--slots 9 --poles 8 --span 1 --layers 2 --turns 3", 0, """
+    Balanced three-phase winding: 9 slots, 8 poles, span 1, 2 layers
+    Coils: 9, with 3 in each phase
+    Turns of wire: 3 in each phase, with 1 in each coil
+    Span: slot 1 to slot 2, or 4/9 of an electrical turn (full pitch is 1/2)
+    Winding factor: 0.945, with harmonics of 118.21%
+    Repeating section: 9 slots and 8 poles, once around the core
+
+    Coils (current enters at the in slot, and leaves at the out slot)
+    Coil  In slot  Out slot  Direction  Turns
+    A1          1         2  forward        1
+    A2          3         2  reverse        1
+    A3          3         4  forward        1
+    B1          4         5  forward        1
+    B2          6         5  reverse        1
+    B3          6         7  forward        1
+    C1          7         8  forward        1
+    C2          9         8  reverse        1
+    C3          9         1  forward        1
+
+    Parallel groups (a group's coils are in series, each one's out to the next one's in)
+    Paths  Groups
+        1  A1-A3
+        1  B1-B3
+        1  C1-C3
+
+    Slots (angles are in electrical turns)
+    Slot  Angle  Top     Bottom
+       1      0  A1 in   C3 out
+       2    4/9  A2 out  A1 out
+       3    8/9  A3 in   A2 in
+       4    1/3  B1 in   A3 out
+       5    7/9  B2 out  B1 out
+       6    2/9  B3 in   B2 in
+       7    2/3  C1 in   B3 out
+       8    1/9  C2 out  C1 out
+       9    5/9  C3 in   C2 in
+    """)
+}
+
+test "widens the column for the most turns" with scenarios {
+  expect_output("--slots 3 --poles 2 --span 1 --layers 2 --turns 1000000", 0, """
+    Balanced three-phase winding: 3 slots, 2 poles, span 1, 2 layers
+    Coils: 3, with 1 in each phase
+    Turns of wire: 1000000 in each phase, with 1000000 in each coil
+    Span: slot 1 to slot 2, or 1/3 of an electrical turn (full pitch is 1/2)
+    Winding factor: 0.866, with harmonics of 46.22%
+    Repeating section: 3 slots and 2 poles, once around the core
+
+    Coils (current enters at the in slot, and leaves at the out slot)
+    Coil  In slot  Out slot  Direction    Turns
+    A1          1         2  forward    1000000
+    B1          2         3  forward    1000000
+    C1          3         1  forward    1000000
+
+    Parallel groups (a group's coils are in series, each one's out to the next one's in)
+    Paths  Groups
+        1  A1
+        1  B1
+        1  C1
+
+    Slots (angles are in electrical turns)
+    Slot  Angle  Top    Bottom
+       1      0  A1 in  C1 out
+       2    1/3  B1 in  A1 out
+       3    2/3  C1 in  B1 out
+    """)
+}
+
+test "a refusal doesn't mention the turns" with scenarios {
+  expect_output("--slots 24 --poles 6 --span 4 --layers 2 --turns 80", 1, """
+    No balanced three-phase winding: 24 slots, 6 poles, span 4, 2 layers
+    The slot count has to be divisible by 3 x gcd(slots, pole pairs).
+    24 is not divisible by 3 x gcd(24, 3) = 9.
+    The phases can't be a third of a turn apart, whatever the span or layers.
+    """)
+}
+
 table Mistake    | arguments: Str                               | message: Str {
   no_slots       | "--slots 0 --poles 4 --span 1 --layers 2"    | "--slots: has to be from 1 to 2000"
   odd_poles      | "--slots 36 --poles 3 --span 7 --layers 2"   | "--poles: has to be even, and at least 2"
@@ -481,6 +772,41 @@ test "a mistake in the command line is named, and exits with 2" with scenarios {
     result = run_command(mistake.arguments)
     expect result.exit_code == 2 and result.stdout == ""
     expect result.stderr.contains(mistake.message)
+  })
+}
+
+const turns_range = "winding: --turns: has to be from 1 to 1000000 (see --help)\n"
+const too_few_turns = "winding: --turns has to be at least slots x layers / 6, so that no coil is left empty (see --help)\n"
+
+test "turns that aren't a whole number from 1 to 1000000 are a mistake, even for a refused core"
+    with scenarios {
+  core = each("--slots 36 --poles 4 --layers 2", "--slots 24 --poles 6 --span 4 --layers 2")
+  with_tool(() => {
+    for turns in ["0", "-12", "1000001", "9223372036854775807"] {
+      expect run_command("{core} --turns {turns}")
+        == CommandResult { exit_code: 2, stderr: turns_range }
+    }
+
+    for turns in ["12.5", "many", "9223372036854775808", ""] {
+      result = run_command("{core} --turns {turns}")
+      expect result.exit_code == 2 and result.stdout == "" and result.stderr.contains("--turns")
+    }
+  })
+}
+
+test "fewer turns than slots x layers / 6 are a mistake, and that isn't rounded down"
+    with scenarios {
+  (core, fewest, exit_code) = each(
+    ("--slots 36 --poles 4 --span 7 --layers 2", 12, 0),
+    ("--slots 36 --poles 4 --layers 1", 6, 0),
+    ("--slots 24 --poles 6 --span 4 --layers 2", 8, 1),
+    ("--slots 25 --poles 4 --layers 2", 9, 1),
+    ("--slots 9 --poles 8 --span 1 --layers 1", 2, 1),
+  )
+  with_tool(() => {
+    expect run_command("{core} --turns {fewest}").exit_code == exit_code
+    expect run_command("{core} --turns {fewest - 1}")
+      == CommandResult { exit_code: 2, stderr: too_few_turns }
   })
 }
 

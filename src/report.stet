@@ -84,6 +84,14 @@ pub fn refused_core(core: Core, refusal: CoreRefusal) -> Text {
   "No balanced three-phase winding: {core_heading(core)}\n{core_explanation(core, refusal)}\n"
 }
 
+// Returns the summary's line about the turns of wire, or nothing if none were asked for.
+fn turns_line(winding: Winding) -> Text {
+  shares = winding.coil_turns else return ""
+  (some(fewest), some(most)) = (shares.min(), shares.max()) else panic("a phase has a coil")
+  in_coil = if fewest == most { "{most}" } else { "{fewest} or {most}" }
+  "Turns of wire: {shares.sum()} in each phase, with {in_coil} in each coil\n"
+}
+
 fn summary(winding: Winding) -> Text {
   stator = winding.stator
   coils = winding.coils(:a).size
@@ -92,9 +100,13 @@ fn summary(winding: Winding) -> Text {
   count = winding.section_count
   section = "{stator.slots / count} slots and {stator.poles / count} poles"
   repeats = if count == 1 { "once" } else { "{count} times" }
-  """
+  opening = """
     Balanced three-phase winding: {heading(stator)}
     Coils: {3 * coils}, with {coils} in each phase
+
+    """
+
+  opening + turns_line(winding) + """
     Span: slot 1 to slot {stator.span + 1}, or {pitch} of an electrical turn (full pitch is 1/2)
     Winding factor: {factor_text(factor)}, with harmonics of {harmonics_text(harmonics)}
     Repeating section: {section}, {repeats} around the core
@@ -106,6 +118,7 @@ fn coil_name(phase: Phase, position: Int) -> Text { "{phase.letter}{position + 1
 
 fn coil_table(winding: Winding) -> Text {
   var rows: List<List<Text>> = [["Coil", "In slot", "Out slot", "Direction"]]
+  if winding.coil_turns is not none { rows[0].push("Turns") }
   for phase in Phase.all {
     for position, coil in winding.coils(phase) {
       (start, end) = (coil.start + 1, coil.end(winding.stator) + 1)
@@ -114,12 +127,19 @@ fn coil_table(winding: Winding) -> Text {
         :reverse => (end, start)
       }
 
-      rows.push([coil_name(phase, position), "{slot_in}", "{slot_out}", coil.direction.name])
+      var row: List<Text> = [
+        coil_name(phase, position),
+        "{slot_in}",
+        "{slot_out}",
+        coil.direction.name,
+      ]
+      if winding.coil_turns is some(shares) { row.push("{shares[position]}") }
+      rows.push(row)
     }
   }
 
   "Coils (current enters at the in slot, and leaves at the out slot)\n"
-    + unicode.format_table(rows, [:left, :right, :right, :left])
+    + unicode.format_table(rows, [:left, :right, :right, :left, :right])
 }
 
 fn slot_table(winding: Winding) -> Text {

@@ -31,6 +31,7 @@ expect_exit 0 "$PROGRAM" --help
 expect_text out usage
 expect_text out 'slots in the core: 1 to 2000'
 expect_text out 'is 7 (optional)'
+expect_text out '--turns N'
 
 # A slip on the slot count is turned away at once.
 for slots in 19980000 281474976710655 9223372036854775807; do

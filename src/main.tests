@@ -671,6 +671,31 @@ test "keeps 2 paths where unequal coils make equal groups" with scenarios {
     """)
 }
 
+test "leaves out paths whose groups would have unequal turns, in both tables" with scenarios {
+  with_tool(() => {
+    output = run_command("--slots 12 --poles 4 --layers 2 --turns 202").stdout
+    expect output.starts_with("""
+      Spans for 12 slots, 4 poles, 2 layers
+      Span  Factor  Harmonics  Paths
+         1   0.500      9.66%  1, 2
+         2   0.866      9.66%  1, 2
+         3   1.000      9.66%  1, 2
+      Chosen: span 3
+      """)
+    expect output.contains("""
+      Paths  Groups
+          1  A1-A4
+          1  B1-B4
+          1  C1-C4
+          2  A1-A2 | A3-A4
+          2  B1-B2 | B3-B4
+          2  C1-C2 | C3-C4
+
+      Slots
+      """)
+  })
+}
+
 test "takes as few turns as there are coils" with scenarios {
   expect_output("--slots 9 --poles 8 --span 1 --layers 2 --turns 3", 0, """
     Balanced three-phase winding: 9 slots, 8 poles, span 1, 2 layers

@@ -7,6 +7,7 @@ pub data Phasor { x: F64 = 0.0, y: F64 = 0.0 }
 
 pub fn Phasor.plus(self, other: Phasor) -> Phasor { Phasor { x: @x + other.x, y: @y + other.y } }
 pub fn Phasor.minus(self, other: Phasor) -> Phasor { Phasor { x: @x - other.x, y: @y - other.y } }
+pub fn Phasor.times(self, factor: F64) -> Phasor { Phasor { x: @x * factor, y: @y * factor } }
 pub fn Phasor.length(self) -> F64 { (@x * @x + @y * @y).sqrt() }
 pub fn Phasor.is_zero(self) -> Bool { @length() < 1e-7 }
 

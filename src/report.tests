@@ -3,9 +3,9 @@ import ./figures { WiredCoil, factor_in_thousandths, harmonics_in_hundredths }
 import ./path_counts { possible_paths }
 import ./phasors { Phasor, coil_voltage }
 import ./samples { requests, windable }
-import ./stator { LayerCount, PoleCount }
+import ./stator { LayerCount, PoleCount, TurnCount }
 
-data PrintedCoil { name: Text, slot_in: Int, slot_out: Int, direction: Text }
+data PrintedCoil { name: Text, slot_in: Int, slot_out: Int, direction: Text, turns: Int? }
 
 fn number(word: Str) -> Int { word.to_int() else panic("expected a number") }
 
@@ -18,15 +18,21 @@ fn paragraph(report: Str, title: Str) -> List<Text> {
 
 fn printed_coils(report: Str) -> List<PrintedCoil> {
   paragraph(report, "Coils")[1..].map(line => {
-    [name, slot_in, slot_out, direction] = line.words().list() else panic("expected four columns")
-    PrintedCoil { name, slot_in: number(slot_in), slot_out: number(slot_out), direction }
+    words = line.words().list()
+    [name, slot_in, slot_out, direction, ..] = words else panic("expected four columns")
+    if words.size > 5 { panic("expected no column after the turns") }
+    turns = words.get(4).map(word => number(word))
+    PrintedCoil { name, slot_in: number(slot_in), slot_out: number(slot_out), direction, turns }
   })
 }
+
+// A coil's voltage and links grow with its turns. With none printed, all coils count alike.
+fn PrintedCoil.weight(self) -> Int { @turns else 1 }
 
 fn series_voltage(stator: Stator, coils: [PrintedCoil]) -> Phasor {
   var total = Phasor {}
   for coil in coils {
-    total = total.plus(coil_voltage(stator, coil.slot_in, coil.slot_out))
+    total = total.plus(coil_voltage(stator, coil.slot_in, coil.slot_out).times(F64(coil.weight())))
   }
 
   total
@@ -81,10 +87,11 @@ fn group_coils(coils: [PrintedCoil], group: Str) -> List<PrintedCoil> {
 // on the distance between their slots, in a way that's arbitrary here.
 fn linkage(stator: Stator, these: [PrintedCoil], those: [PrintedCoil]) -> Int {
   these.sum(one => those.sum(other => {
-    side_linkage(stator, one.slot_in, other.slot_in)
+    per_turn = side_linkage(stator, one.slot_in, other.slot_in)
       + side_linkage(stator, one.slot_out, other.slot_out)
       - side_linkage(stator, one.slot_in, other.slot_out)
       - side_linkage(stator, one.slot_out, other.slot_in)
+    one.weight() * other.weight() * per_turn
   }))
 }
 
@@ -161,6 +168,34 @@ fn expected_figures(stator: Stator, coils: [PrintedCoil]) -> (Text, Text) {
   (factor, "{(F64(hundredths) / 100.0).to_fixed(2)}%")
 }
 
+// Checks the column of turns against the request. There's none unless turns were asked for.
+fn expect_turns_shared(stator: Stator, coils: [PrintedCoil]) {
+  turns = stator.turns else {
+    expect coils.all(coil => coil.turns is none)
+    return
+  }
+
+  for letter in ["A", "B", "C"] {
+    phase = coils.filter(coil => coil.name.starts_with(letter))
+    shares = phase.map(coil => coil.turns else panic("a coil's turns are missing"))
+    expect shares.sum() == turns
+    var so_far = 0
+    for at, share in shares {
+      expect share >= 1 and (share - shares[0]).abs() <= 1
+      so_far += share
+      expect (so_far - 1) * shares.size < (at + 1) * turns <= so_far * shares.size
+    }
+  }
+}
+
+fn expected_turns_line(stator: Stator, coils: [PrintedCoil]) -> Text {
+  turns = stator.turns else return ""
+  sizes = Set.of(coils.filter_map(coil => coil.turns)).keys().sorted()
+  expect sizes.size == 1 or sizes == [sizes[0], sizes[0] + 1]
+  in_coil = sizes.map(size => "{size}").join(" or ")
+  "\nTurns of wire: {turns} in each phase, with {in_coil} in each coil"
+}
+
 // Works the summary out again from the request, and the tables below it.
 fn expect_true_summary(stator: Stator, coils: [PrintedCoil], report: Str) {
   Stator { slots, poles, span, .. } = stator
@@ -176,7 +211,7 @@ fn expect_true_summary(stator: Stator, coils: [PrintedCoil], report: Str) {
   repeats = if section == slots { "once" } else { "{slots / section} times" }
   expect report.split_text("\n\n").first() == """
     Balanced three-phase winding: {slots} slots, {poles} poles, span {span}, {layers}
-    Coils: {coils.size}, with {in_phase} in each phase
+    Coils: {coils.size}, with {in_phase} in each phase{expected_turns_line(stator, coils)}
     Span: slot 1 to slot {first.slot_out}, or {pitch} of an electrical turn (full pitch is 1/2)
     Winding factor: {factor}, with harmonics of {harmonics}
     Repeating section: {section} slots and {section_poles} poles, {repeats} around the core
@@ -200,6 +235,7 @@ fn expect_report_keeps_rules(stator: Stator) {
   groups = paragraph(report, "Parallel")
   slots = paragraph(report, "Slots")
   expect_true_summary(stator, coils, report)
+  expect_turns_shared(stator, coils)
   expect_balanced(stator, coils)
   expect_numbered_in_order(stator, coils)
   expect_slots_filled(stator, coils, slots[1..])
@@ -244,6 +280,42 @@ test "so does the report for any pole count" (
 
 test "so does the report where span x pole pairs doesn't fit in 64 bits" {
   expect_report_keeps_rules(Stator { slots: 9, poles: Int.max_value() - 3, span: 8, layers: 2 })
+}
+
+test "so does the report with turns of wire, for every remainder up to 18 slots" {
+  set_time_limit(120s)
+  for stator in windable(each(1..=6) * 3) {
+    coil_count = stator.slots * stator.layers / 6
+    for turns in coil_count..2 * coil_count {
+      expect_report_keeps_rules(Stator { ..stator, turns })
+    }
+  }
+}
+
+test "so does it for a large motor, whether its turns divide evenly, partly or not at all" {
+  (slots, poles, span) = each((36, 4, 7), (72, 12, 5), (96, 8, 11), (144, 40, 3))
+  turns = each(288, 290, 291, 292, 294, 295)
+  expect_report_keeps_rules(Stator { slots, poles, span, layers: each(1, 2), turns })
+}
+
+test "a core of any size has its turns shared, and only the paths that they allow" (
+  size: u16,
+  pairs: u16,
+  reach: u16,
+  layers: LayerCount,
+  turns: TurnCount,
+) {
+  // The core has no more coils in a phase than there are turns.
+  slots = 3 * (1 + Int(size) % min(666, 2 * turns / layers))
+  span = 1 + Int(reach) % (slots - 1)
+  stator = Stator { slots, poles: 2 * (Int(pairs) + 1), span, layers, turns }
+  if conditions.refusal(stator) is none {
+    report = layout(Winding(stator))
+    coils = printed_coils(report)
+    expect_turns_shared(stator, coils)
+    expect "\n{report.lines()[2]}" == expected_turns_line(stator, coils)
+    expect_every_path_count(stator, paragraph(report, "Parallel")[1..])
+  }
 }
 
 // A phase has at most 666 coils, or 333 in one layer. In these cores, each can be a path by itself.
@@ -307,13 +379,24 @@ test "a core's refusal is the one for each of its spans, with no span in the hea
   }
 }
 
+test "a refusal is the same with turns of wire as without" {
+  for stator in requests(each(2..=24)) {
+    refusal = conditions.refusal(stator) else continue
+    wound = Stator { ..stator, turns: 101 }
+    expect conditions.refusal(wound) == refusal
+    expect refused(wound, refusal) == refused(stator, refusal)
+    reason = conditions.core_refusal(wound.core()) else continue
+    expect refused_core(wound.core(), reason) == refused_core(stator.core(), reason)
+  }
+}
+
 // A figure such as "0.902" or "1.11%", without its point.
 fn digits(figure: Str) -> Int { number(figure.replace(".", "").trim_suffix("%")) }
 
 // Returns the cells that a span's row should have, taken from the text of its own report.
 fn cells_from_report(span: Int, report: Str) -> List<Text> {
-  (factor, some(harmonics)) = report.lines()[3]
-      .trim_prefix("Winding factor: ")
+  summary = paragraph(report, "Balanced")
+  (factor, some(harmonics)) = summary[summary.size - 2].trim_prefix("Winding factor: ")
       .cut_text(", with harmonics of ")
     else panic("expected both figures")
   var paths = paragraph(report, "Parallel")[1..].map(row => "{numbers_in(row)[0]}")
@@ -337,11 +420,11 @@ fn choice_by_eye(rows: [List<Text>]) -> Int {
 }
 
 fn expect_true_comparison(core: Core) {
-  Core { slots, poles, layers, .. } = core
+  Core { slots, poles, layers, turns } = core
   var expected = List<List<Text>>()
   for span in 1..slots {
     if i128(span - 1) * poles >= slots { break }
-    stator = Stator { slots, poles, span, layers }
+    stator = Stator { slots, poles, span, layers, turns }
     if conditions.refusal(stator) is none {
       expected.push(cells_from_report(span, layout(Winding(stator))))
     }
@@ -357,7 +440,7 @@ fn expect_true_comparison(core: Core) {
 
   expect (core, rows) == (core, expected)
   expect (core, "{lines[lines.size - 1]}") == (core, "Chosen: span {span}")
-  expect report == layout(Winding(Stator { slots, poles, span, layers }))
+  expect report == layout(Winding(Stator { slots, poles, span, layers, turns }))
 }
 
 test "each row matches its span's report, and the choice follows the rules, up to 72 slots" {
@@ -375,4 +458,24 @@ test "each row matches its span's report, and the choice follows the rules, up t
 test "so do the rows and the choice for large cores with few poles" {
   set_time_limit(120s)
   expect_true_comparison(Core { slots: each(216, 360), poles: each(2, 4, 10), layers: each(1, 2) })
+}
+
+// Returns the table of spans and the choice, without the numbers of paths.
+fn figures_and_choice(core: Core) -> List<Text> {
+  paragraph(comparison(core), "Spans").map(line => "{line.cut('%').0}")
+}
+
+test "with turns of wire, the rows still match their reports, and only their paths change" {
+  set_time_limit(120s)
+  slots = each(1..=12) * 3
+  for poles in 2..=2 * slots by 2 {
+    for layers in 1..=2 {
+      core = Core { slots, poles, layers }
+      if conditions.core_refusal(core) is not none { continue }
+      for turns in 120..=124 {
+        expect_true_comparison(Core { ..core, turns })
+        expect figures_and_choice(Core { ..core, turns }) == figures_and_choice(core)
+      }
+    }
+  }
 }

@@ -60,6 +60,16 @@ for layers in 1 2; do
   cmp out report
 done
 
+# The most turns, among the most coils. Each phase's column has to add up to them.
+for layers in 1 2; do
+  expect_exit 0 timeout 10 "$PROGRAM" --slots 1998 --poles 2 --layers "$layers" --turns 1000000
+  totals=$(awk '
+    $4 == "forward" || $4 == "reverse" { turns[substr($1, 1, 1)] += $5 }
+    END { printf "%d %d %d", turns["A"], turns["B"], turns["C"] }
+  ' out)
+  [ "$totals" = "1000000 1000000 1000000" ] || { echo "the phases have $totals turns"; exit 1; }
+done
+
 # The largest pole count doesn't overflow, and nor do the largest counts that are refused.
 expect_exit 0 "$PROGRAM" --slots 9 --poles 9223372036854775804 --span 1 --layers 2
 expect_exit 0 timeout 5 "$PROGRAM" --slots 1998 --poles 9223372036854775804 --span 1997 --layers 2

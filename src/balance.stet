@@ -60,6 +60,20 @@ pub proof fn ends_follow_starts(stator: Stator, coils: [Coil], slot: Int) {
   claim ends_in(stator, coils, (slot + stator.span) % stator.slots) == starts_in(coils, slot)
 }
 
+// Counts the coil sides in the slots before `end`. Over the whole core, that's two for each coil.
+pub proof fn sides_add_up(stator: Stator, coils: [Coil], end: Int) {
+  require fill_core(stator, coils), 0 <= end <= stator.slots
+  claim coils.count(coil => coil.start < end)
+      + coils.count(coil => (coil.start + stator.span) % stator.slots < end)
+    == end * stator.layers
+  decreases end
+
+  if end > 0 {
+    sides_add_up(stator, coils, end - 1)
+    prove sides_in(stator, coils, end - 1) == stator.layers
+  }
+}
+
 // Each coil of `later` starts `distance` slots after the one that has its position in `earlier`.
 pub spec fn start_after(stator: Stator, later: [Coil], earlier: [Coil], distance: Int) -> Bool {
   later.size == earlier.size

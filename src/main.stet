@@ -6,7 +6,7 @@ import cli
 import io
 import ./conditions
 import ./report
-import ./stator { Core, LayerCount, PoleCount, SlotCount, Span, TurnCount, are_enough_turns }
+import ./stator { Core, LayerCount, PoleCount, SlotCount, Span, TurnCount }
 import ./winding { Winding }
 
 // Lays out a balanced three-phase winding, or says why there is none. With no --span, it compares
@@ -19,7 +19,7 @@ data Options {
   turns: TurnCount?,   // turns of wire in all the coils of one phase: 1 to 1000000 (optional)
 }
   where if span is some(given) { given < slots }, "--span has to be less than --slots",
-    are_enough_turns(turns, slots, layers),
+    if turns is some(given) { 6 * given >= slots * layers },
     "--turns has to be at least slots x layers / 6, so that no coil is left empty"
 
 Options is cli.Cli

@@ -1,6 +1,8 @@
 // The ways to split each phase into groups that can be connected in parallel.
+part proofs/parallel
+
 import ./coil { Coil, exact_voltage_angle }
-import ./stator { Stator }
+import ./stator { Stator, TurnCount }
 import ./winding { Phase, Winding }
 
 // A phase's coils are cut, in order, into `groups` runs of `coils_per_group`.
@@ -89,4 +91,24 @@ pub fn splits(winding: Winding) -> List<Split> {
   }
 
   found
+}
+
+// The turns rule a split out just if they can't be divided equally among its groups.
+pub proof fn equal_groups_divide_turns(winding: Winding, split: Split) {
+  require split.groups * split.coils_per_group == winding.coils(:a).size
+  claim if winding.stator.turns is some(turns) {
+    are_wound_alike(winding, split) == (turns % split.groups == 0)
+  }
+
+  if winding.coil_turns is some(shares) and winding.stator.turns is some(turns) {
+    if are_wound_alike(winding, split) {
+      repeats_add_up(shares, split.coils_per_group, split.groups)
+    }
+
+    if turns % split.groups == 0 {
+      prove every at in 0..shares.size { shares[at] == shares[at % split.coils_per_group] } by {
+        shares_repeat(shares, turns, split, at)
+      }
+    }
+  }
 }

@@ -10,15 +10,10 @@ pub type Span = Int where it >= 1, "has to be at least 1"
 pub type LayerCount = Int where 1 <= it <= 2, "has to be 1 or 2"
 pub type TurnCount = Int where 1 <= it <= 1_000_000, "has to be from 1 to 1000000"
 
-// A phase has slots x layers / 6 coils, and none may be left empty.
-pub fn are_enough_turns(turns: TurnCount?, slots: SlotCount, layers: LayerCount) -> Bool {
-  if turns is some(given) { 6 * given >= slots * layers } else { true }
-}
-
 // What the technician knows before a span has been picked. `turns` is the turns of wire in one
-// phase, all its coils together.
+// phase, all its coils together. A phase has slots x layers / 6 coils, and none may be left empty.
 pub data Core { slots: SlotCount, poles: PoleCount, layers: LayerCount, turns: TurnCount? = none }
-  where are_enough_turns(turns, slots, layers)
+  where if turns is some(given) { 6 * given >= slots * layers }
 
 pub data Stator {
   slots: SlotCount,
@@ -26,7 +21,7 @@ pub data Stator {
   span: Span,
   layers: LayerCount,
   turns: TurnCount? = none,
-} where span < slots and are_enough_turns(turns, slots, layers)
+} where span < slots, if turns is some(given) { 6 * given >= slots * layers }
 
 pub fn Core.with_span(self, span: Span) -> Stator {
   require span < @slots

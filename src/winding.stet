@@ -33,6 +33,9 @@ pub type Winding {
   claim is_third_after(@stator, @coils(:b), @coils(:a))
   claim is_third_after(@stator, @coils(:c), @coils(:b))
 
+  // Each coil has two of the core's coil sides, and each phase has a third of the coils.
+  claim 6 * @coils(:a).size == @stator.slots * @stator.layers
+
   // A phase's voltage can't cancel: it has coils, they all pull the same way, and a coil's two
   // sides are never at one angle.
   claim @coils(:a).has(Coil { start: 0, direction: :forward })
@@ -66,6 +69,11 @@ pub type Winding {
       and every one in shares {
         one >= 1 and every other in shares { one - other <= 1 }
       }
+  }
+
+  // A phase's first k coils together get k times the average, rounded up.
+  claim if @coil_turns is some(shares) and @stator.turns is some(turns) {
+    every k in 1..=shares.size { shares[..k].sum() == (k * turns).ceil_div(shares.size) }
   }
 
 fn fills_every_slot(stator: Stator, coils: [Coil]) -> Bool {
@@ -107,6 +115,8 @@ pub fn Winding.new(stator: Stator) -> Winding {
   c = next_phase(stator, b, shift)
   proof {
     phases_fill_core(pattern, a, b, c, shift)
+    balance.sides_add_up(stator, a + b + c, stator.slots)
+    prove 6 * a.size == stator.slots * stator.layers
     phases_repeat_alike(stator, b, a, shift, pattern.section_slots())
     phases_repeat_alike(stator, c, b, shift, pattern.section_slots())
   }

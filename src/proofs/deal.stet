@@ -110,8 +110,6 @@ proof fn one_belt_pulls_together(pattern: Pattern, lead: Coil, coils: [Coil]) {
       stator.slots,
     )
   }
-
-  unfold dealt(pattern, lead, stator.slots)
 }
 
 // Whether a coil in this slot would lie in the first belt, in one direction or the other.

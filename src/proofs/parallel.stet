@@ -31,6 +31,4 @@ proof fn shares_repeat(shares: [Int], turns: TurnCount, split: Split, at: Int) {
   (group, twin) = (at / split.coils_per_group, at % split.coils_per_group)
   rounding_starts_again(turns, split, shares.size, group, twin)
   rounding_starts_again(turns, split, shares.size, group, twin + 1)
-  prove shares[at] == shares[..at + 1].sum() - shares[..at].sum()
-  prove shares[twin] == shares[..twin + 1].sum() - shares[..twin].sum()
 }

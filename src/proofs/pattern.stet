@@ -114,6 +114,8 @@ proof fn places_repeat(stator: Stator, slot: Size, other: Size) {
   claim place_in_belt(stator, slot) == place_in_belt(stator, other)
 
   step = place_step(stator)
+
+  // A slot's place is its number times the step, less any whole belts.
   places_are_evenly_stepped(stator, slot)
   divisors.same_remainder(places_per_belt(stator), slot * step, other * step)
 }

@@ -97,6 +97,8 @@ proof fn first_phase_repeats_by_sections(
   is_reversed = lead.direction is :reverse
   prove repeat_after(stator, coils, distance) == repeat_after(stator, unsorted, distance)
   renumbering_moves_starts(pattern, lead)
+
+  // Renumbering reverses all the coils, or none.
   prove every at, coil in unsorted { (belt[at].direction != coil.direction) == is_reversed }
 
   balance.copies_repeat_alike(stator, belt, unsorted, lead.start, is_reversed, distance)

@@ -2,9 +2,9 @@
 
 Decides whether a stripped motor core can take a balanced three-phase winding. It prints where every
 coil goes and which groups can be connected in parallel, or the divisibility condition that fails.
-It rates the winding, and can choose the coil span.
+It rates the winding, can choose the coil span, and can share a phase's turns of wire among its coils.
 
-Build it with `stet build`, which writes tmp/main. Only `--span` may be left out:
+Build it with `stet build`, which writes tmp/main. Only `--span` and `--turns` may be left out:
 
 | Option | Meaning |
 |-|-|
@@ -12,6 +12,7 @@ Build it with `stet build`, which writes tmp/main. Only `--span` may be left out
 | `--poles` | The magnetic poles, an even number |
 | `--span` | The slots that a coil steps over. A coil from slot 1 to slot 8 has a span of 7. Optional |
 | `--layers` | The coil sides in each slot: 1 or 2 |
+| `--turns` | The turns of wire in one phase, all its coils together, from 1 to 1000000. Optional |
 
 ```
 $ tmp/main --slots 6 --poles 4 --span 1 --layers 2
@@ -106,6 +107,42 @@ The choice goes by the figures as they're printed, so you can check it by eye:
 If no span can wind the core, it prints the usual refusal with no span in its heading, and exits
 with 1. A span that you give is always used, however poor, and no table of spans is printed.
 
+## Sharing the turns of wire
+With `--turns`, the summary gains a line and the coil table a column. Any extra turns are spread out:
+a phase's first k coils, by their numbers, together get k times the average, rounded up. All three
+phases are shared in the same way.
+
+```
+$ tmp/main --slots 12 --poles 4 --span 3 --layers 2 --turns 202
+Balanced three-phase winding: 12 slots, 4 poles, span 3, 2 layers
+Coils: 12, with 4 in each phase
+Turns of wire: 202 in each phase, with 50 or 51 in each coil
+...
+Coil  In slot  Out slot  Direction  Turns
+A1          1         4  forward       51
+A2          7         4  reverse       50
+A3          7        10  forward       51
+A4          1        10  reverse       50
+...
+Paths  Groups
+    1  A1-A4
+    1  B1-B4
+    1  C1-C4
+    2  A1-A2 | A3-A4
+    2  B1-B2 | B3-B4
+    2  C1-C2 | C3-C4
+...
+```
+
+**A number of paths is only offered if it divides the turns.** This winding can have 4 paths with 200
+turns, but not with 202: coils of 51 and 50 turns would have different voltages, and a current would
+circulate between them. The `Paths` column in the table of spans follows the same rule. The turns
+are for all the paths together, so each of the 2 paths above has 101.
+
+The two figures and the repeating section still count every coil alike, so the same span is chosen,
+and a refusal reads the same. There have to be at least slots x layers / 6 turns, so that no coil is
+left empty. Fewer is a mistake in the command line, even for a core that would be refused.
+
 ## How sure it is
 **Proved,** for 1 to 2000 slots and any number of poles:
 - No core of more than 2000 slots is ever laid out.
@@ -119,8 +156,11 @@ with 1. A span that you give is always used, however poor, and no table of spans
   turn after its twin in A, and each coil of C the same after its twin in B.
 - A phase's coils all pull the same way: any two are less than a sixth of an electrical turn apart.
   The two sides of a coil never cancel.
-- Groups that are offered in parallel have the same voltages, coil for coil, and are one arrangement
-  repeated evenly around the core.
+- With `--turns`, each phase's coils add up to exactly those turns, and its first k coils get k times
+  the average, rounded up. Every coil has at least one turn, and no two differ by more than one.
+- Groups that are offered in parallel have the same voltages and the same turns of wire, coil for
+  coil, and are one arrangement repeated evenly around the core. The turns rule out just those
+  numbers of paths that don't divide them.
 - The report's table of parallel groups has every number of paths for which a phase's coils, taken in
   order, make such groups, and no other. Each comes once, fewest first, with a row for A, B and C.
 - The winding repeats after its repeating section, with the same phases and directions, and doesn't
@@ -139,9 +179,10 @@ src/balance.stet defines the words that these claims use, and the longer argumen
 src/proofs/. Each run also counts the coil sides in every slot, though that check is proved to pass.
 
 **Where the proofs stop:**
-- They begin once the command line has been read. They cover the coils, groups and section that the
-  report is written from, and which rows its table of parallel groups has. The coil names in those
-  rows, the lining up of rows as text, and the rest of the report's text are only tested.
+- They begin once the command line has been read. They cover the coils, turns, groups and section
+  that the report is written from, and which rows its table of parallel groups has. The coil names in
+  those rows, the lining up of rows as text, and the rest of the report's text are only tested. That
+  includes the `Turns` column and the summary's line about the turns.
 - The two figures are worked out in floating point. Their values, their rounding and how they're
   written are only tested. The proofs about the choice take the rounded figures as given.
 - The proof about refusals leaves out phases that match only in their total voltage, and not coil for
@@ -166,13 +207,18 @@ src/proofs/. Each run also counts the coil sides in every slot, though that chec
   slot, and for some of 216 and 360 slots.
 - The printed numbers of paths are also read back for random cores of any allowed size, and for a core
   that has each possible number: up to 666 with two layers, and 333 with one.
+- Reports with `--turns` are read back in the same way, with each coil's voltage and inductance
+  weighed by its printed turns. That's for every request up to 18 slots, with every remainder of
+  turns, and for four larger cores. The turns and the paths are also read back for random cores.
+- `--turns` changes neither the figures nor the chosen span (up to 36 slots), nor a refusal (up to
+  24). Without it, a report has no line or column for the turns.
 - The arithmetic that a refusal prints is right, for every request up to 72 slots.
 - The textbook winding factors and path counts, and that no other way to wind one layer has a higher
   voltage (up to 48 slots), or identical groups for another number of paths (up to 72).
 - Mistakes in the command line, lost output and the exit codes.
-- Requests are answered promptly. Random numbers of any size are tried for all four options, and the
-  built command is timed on the largest cores, with and without a span, and on slot counts far over
-  the limit.
+- Requests are answered promptly. Random numbers of any size are tried for the slots, poles, span and
+  layers. The built command is timed on the largest cores, with and without a span, with the most
+  turns, and on slot counts far over the limit.
 
 In these tests, "every request" means every span, both layer counts, and up to two poles a slot. The
 angles start again after that, though the harmonics go on growing.

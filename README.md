@@ -2,7 +2,8 @@
 
 Decides whether a stripped motor core can take a balanced three-phase winding. It prints where every
 coil goes and which groups can be connected in parallel, or the divisibility condition that fails.
-It rates the winding, can choose the coil span, and can share a phase's turns of wire among its coils.
+It rates the winding, can choose the coil span, and can share a phase's turns of wire among its
+coils.
 
 Build it with `stet build`, which writes tmp/main. Only `--span` and `--turns` may be left out:
 

@@ -147,49 +147,51 @@ left empty. Fewer is a mistake in the command line, even for a core that would b
 ## How sure it is
 **Proved,** for 1 to 2000 slots and any number of poles:
 - No core of more than 2000 slots is ever laid out.
-- A request that meets the conditions always gets a winding, and any other gets a refusal. The
-  program never stops on an error of its own, as long as memory lasts.
+- A request gets a winding if it meets the divisibility conditions, which NOTES.md lists, and a
+  refusal if it doesn't. The program never stops on an error of its own, as long as memory lasts.
 - Unless a write fails, the report or the refusal is printed whole, with nothing else, and the exit
   code is 0 or 1 to match.
 - Every slot holds exactly the requested number of coil sides, with every coil at the requested span.
   With two layers, one side is in its top and the other in its bottom.
-- The three phases have the same number of coils. Each coil of B is exactly a third of an electrical
-  turn after its twin in A, and each coil of C the same after its twin in B.
-- A phase's coils all pull the same way: any two are less than a sixth of an electrical turn apart.
-  The two sides of a coil never cancel.
+- The three phases have the same number of coils. B1 is exactly a third of an electrical turn after
+  A1, C1 is the same after B1, and so on for every coil.
+- A phase's coils never work against each other: any two are less than a sixth of an electrical turn
+  apart. The two sides of a coil never cancel.
 - With `--turns`, each phase's coils add up to exactly those turns, and its first k coils get k times
   the average, rounded up. Every coil has at least one turn, and no two differ by more than one.
 - Groups that are offered in parallel have the same voltages and the same turns of wire, coil for
-  coil, and are one arrangement repeated evenly around the core. The turns rule out just those
-  numbers of paths that don't divide them.
-- The report's table of parallel groups has every number of paths for which a phase's coils, taken in
-  order, make such groups, and no other. Each comes once, fewest first, with a row for A, B and C.
-- The winding repeats after its repeating section, with the same phases and directions, and doesn't
-  repeat any sooner.
+  coil, and are one arrangement repeated evenly around the core.
+- The report lists every number of paths that the winding can safely have, and no other. Each comes
+  once, fewest first, with three rows. That none is missing is proved only for groups of consecutive
+  coils, such as A1-A2 and A3-A4. That the coils' numbering hides no other way to group them is only
+  tested.
+- `--turns` rules out just those numbers of paths that don't divide the turns.
+- The coils' slots, phases and directions repeat after the repeating section, and no sooner. Their
+  turns of wire may differ from one section to the next.
 - Each slot's angle is worked out exactly.
-- A refusal names the first condition that fails. No choice of slots and directions could then fill
+- A refusal is for the first condition that fails. No choice of slots and directions could then fill
   the core with three phases that have a voltage and are a third of a turn apart, coil for coil.
-- With no span, a core is only refused if no span at all could wind it, in that same sense.
+  If you leave the span out, a core is only refused if that's so for every span.
 - The table of spans has one row for each span up to slots / poles, rounded up, that isn't refused,
-  shortest first, and no other. A row's figures and numbers of paths are worked out from the very
-  winding that its span would get if it were typed.
-- The chosen span is in the table, its factor is at least nine tenths of the highest, and no other
-  such row beats it. The report under the table is exactly the one for typing that span.
+  shortest first, and no other. A row's figures and numbers of paths come from the same winding that
+  you'd get by typing its span.
+- The chosen span is the best in the table, by the three rules under "Choosing the span". The report
+  under the table is exactly the one for typing that span.
 
 src/balance.stet defines the words that these claims use, and the longer arguments are in
 src/proofs/. Each run also counts the coil sides in every slot, though that check is proved to pass.
 
 **Where the proofs stop:**
-- They begin once the command line has been read. They cover the coils, turns, groups and section
-  that the report is written from, and which rows its table of parallel groups has. The coil names in
-  those rows, the lining up of rows as text, and the rest of the report's text are only tested. That
-  includes the `Turns` column and the summary's line about the turns.
-- The two figures are worked out in floating point. Their values, their rounding and how they're
-  written are only tested. The proofs about the choice take the rounded figures as given.
+- Reading the command line is only tested.
+- The proofs are about the winding or the refusal that's worked out, and which rows the tables of
+  paths and spans have. Writing that out as text is only tested. That includes the summary, the coil
+  and slot tables, the `Turns` column, the coil names in each group, and a refusal's words and numbers.
+- The two figures are worked out in floating point. Their values and their rounding are only tested.
+  The proofs about the choice take the rounded figures as given.
 - The proof about refusals leaves out phases that match only in their total voltage, and not coil for
   coil. Nothing here, proved or tested, is about coils of mixed spans.
-- A coil's voltage is taken to be an angle of the main wave. That groups which lie alike have equal
-  inductances isn't proved.
+- "Voltage" means the voltage from the field with the requested number of poles, without harmonics.
+  That groups in parallel have equal inductances is only tested.
 - They set no limit on time or memory.
 
 **Only tested:**

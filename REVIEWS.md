@@ -32,3 +32,43 @@ A gap in the proofs, though today's answers are right: no claim says that a phas
 in order around the core, and the proof that every number of paths is listed takes their order as
 given. In a scratch copy that sorted them by direction, every claim still proved, but
 `--slots 12 --poles 4 --span 3 --layers 2` lost its 2 and 4 paths. The tests caught it.
+
+## 2027-01-08, at b4fb7d2
+**No bug found.** The code is the same as in the review above, so I looked where that one didn't.
+
+What I tried, on the built command:
+- About 13,000 reports of up to 72 slots as electrical circuits, two thirds of them with `--turns`.
+  Groups that are offered in parallel always had the same voltage (odd harmonics up to the 13th),
+  and the same coupling to each phase, across the air gap and in the slots.
+- For phases of up to 16 coils, a search for equal groups among coils that aren't consecutive.
+- Every other way to pair the slots, for about 4,500 one-layer requests of up to 216 slots, with
+  gcd(slots, span) up to 10. None had a higher winding factor.
+- The chosen span against all spans up to half the core, for the 516 windable requests of up to 72
+  slots with no more poles than slots.
+- A reader that stalls for two minutes, a non-blocking pipe, stopping and resuming, Ctrl-C, a narrow
+  terminal, a file size limit, another locale, and about 55 more odd command lines.
+
+Gaps that could hurt a user, for the owner to decide. The four above are still open.
+
+5. **With one layer, the same span can often be laid out with far lower harmonics.**
+   `--slots 54 --poles 16 --layers 1` chooses span 3, with a factor of 0.941 and harmonics of 117.47%.
+   Starting a coil of that span in every odd slot is balanced too, with the same factor and 19.61%.
+   Its phase A, as in slot to out slot, is 1-4, 8-5, 15-18, 28-25, 29-32, 35-38, 42-39, 48-45 and
+   49-52. Likewise, `--slots 24 --poles 8 --span 4 --layers 1` prints 247.26% where 64.49% is
+   possible. The printed figures are right, and nothing promises the lowest harmonics. But the table
+   of spans reads as if each figure were the span's own. Should the layout be chosen by them too?
+6. **With one layer, gap 3 also affects cores that have about two slots a pole.**
+   `--slots 18 --poles 8 --layers 1` chooses span 3 (0.831, 464.35%), though span 7, which isn't
+   compared, has 0.945 and 81.84%. `--slots 30 --poles 16 --layers 1` chooses span 1 (0.711, 177.71%),
+   though span 13 has 0.951 and 117.09%. The longer coils do use more wire.
+7. **"Every number of paths" means only groups that repeat evenly around the core.**
+   `--slots 60 --poles 8 --span 6 --layers 1` lists only 1 path. Yet A3, A5, A7, A9 and A10 are exactly
+   A1, A2, A4, A6 and A8 moved by 15 slots, with the same voltage, inductance and coupling to B and C.
+   I don't count it against rule 7: NOTES.md makes a group a run of coils, and the winding's own 2-pole
+   and 6-pole fields meet these two groups differently, so a current could circulate on load. But
+   README.md says it's tested that the numbering hides no other grouping, and that test only allows
+   for groups that cut the core into equal sectors. Is that what "lie alike" should mean?
+8. **Uneven turns can couple the phases unequally, though the report says "balanced".** In
+   `--slots 12 --poles 4 --span 3 --layers 1 --turns 11`, the mutual inductance of C and A is 3.4% more
+   than that of the other two pairs. The voltages and self inductances still match, so it's balanced
+   as SPEC.md defines it. Without `--turns`, all three pairs matched in every report.

@@ -321,7 +321,7 @@ test "with no span, compares those that aren't refused, and lays out the best" w
     Spans for 18 slots, 4 poles, 1 layer
     Span  Factor  Harmonics  Paths
        1   0.328    126.14%  1
-       3   0.831     88.12%  1
+       3   0.831     17.57%  1
        5   0.945     18.20%  1
     Chosen: span 5
 
@@ -438,6 +438,213 @@ test "lines up harmonics that are over the limit" with scenarios {
     Span  Factor     Harmonics  Paths
        1   0.866  over 999.99%  1
     Chosen: span 1
+    """)
+}
+
+test "starts a coil in every odd slot where that lowers the harmonics" with scenarios {
+  expect_output("--slots 18 --poles 8 --span 3 --layers 1", 0, """
+    Balanced three-phase winding: 18 slots, 8 poles, span 3, 1 layer
+    Coils: 9, with 3 in each phase
+    Span: slot 1 to slot 4, or 2/3 of an electrical turn (full pitch is 1/2)
+    Winding factor: 0.831, with harmonics of 88.12%
+    Repeating section: 18 slots and 8 poles, once around the core
+
+    Coils (current enters at the in slot, and leaves at the out slot)
+    Coil  In slot  Out slot  Direction
+    A1          1         4  forward
+    A2          6         3  reverse
+    A3          5         8  forward
+    B1          7        10  forward
+    B2         12         9  reverse
+    B3         11        14  forward
+    C1         13        16  forward
+    C2         18        15  reverse
+    C3         17         2  forward
+
+    Parallel groups (a group's coils are in series, each one's out to the next one's in)
+    Paths  Groups
+        1  A1-A3
+        1  B1-B3
+        1  C1-C3
+
+    Slots (angles are in electrical turns)
+    Slot  Angle  Coil
+       1      0  A1 in
+       2    2/9  C3 out
+       3    4/9  A2 out
+       4    2/3  A1 out
+       5    8/9  A3 in
+       6    1/9  A2 in
+       7    1/3  B1 in
+       8    5/9  A3 out
+       9    7/9  B2 out
+      10      0  B1 out
+      11    2/9  B3 in
+      12    4/9  B2 in
+      13    2/3  C1 in
+      14    8/9  B3 out
+      15    1/9  C2 out
+      16    1/3  C1 out
+      17    5/9  C3 in
+      18    7/9  C2 in
+    """)
+}
+
+test "keeps a phase's coils side by side where the harmonics are the same" with scenarios {
+  expect_output("--slots 18 --poles 2 --span 9 --layers 1", 0, """
+    Balanced three-phase winding: 18 slots, 2 poles, span 9, 1 layer
+    Coils: 9, with 3 in each phase
+    Span: slot 1 to slot 10, or 1/2 of an electrical turn (full pitch is 1/2)
+    Winding factor: 0.960, with harmonics of 1.41%
+    Repeating section: 18 slots and 2 poles, once around the core
+
+    Coils (current enters at the in slot, and leaves at the out slot)
+    Coil  In slot  Out slot  Direction
+    A1          1        10  forward
+    A2          2        11  forward
+    A3          3        12  forward
+    B1          7        16  forward
+    B2          8        17  forward
+    B3          9        18  forward
+    C1         13         4  forward
+    C2         14         5  forward
+    C3         15         6  forward
+
+    Parallel groups (a group's coils are in series, each one's out to the next one's in)
+    Paths  Groups
+        1  A1-A3
+        1  B1-B3
+        1  C1-C3
+
+    Slots (angles are in electrical turns)
+    Slot  Angle  Coil
+       1      0  A1 in
+       2   1/18  A2 in
+       3    1/9  A3 in
+       4    1/6  C1 out
+       5    2/9  C2 out
+       6   5/18  C3 out
+       7    1/3  B1 in
+       8   7/18  B2 in
+       9    4/9  B3 in
+      10    1/2  A1 out
+      11    5/9  A2 out
+      12  11/18  A3 out
+      13    2/3  C1 in
+      14  13/18  C2 in
+      15    7/9  C3 in
+      16    5/6  B1 out
+      17    8/9  B2 out
+      18  17/18  B3 out
+    """)
+}
+
+test "rates and lays out a chosen span with the lower harmonics too" with scenarios {
+  expect_output("--slots 54 --poles 16 --layers 1", 0, """
+    Spans for 54 slots, 16 poles, 1 layer
+    Span  Factor  Harmonics  Paths
+       1   0.429    135.61%  1
+       3   0.941     19.61%  1
+    Chosen: span 3
+
+    Balanced three-phase winding: 54 slots, 16 poles, span 3, 1 layer
+    Coils: 27, with 9 in each phase
+    Span: slot 1 to slot 4, or 4/9 of an electrical turn (full pitch is 1/2)
+    Winding factor: 0.941, with harmonics of 19.61%
+    Repeating section: 54 slots and 16 poles, once around the core
+
+    Coils (current enters at the in slot, and leaves at the out slot)
+    Coil  In slot  Out slot  Direction
+    A1          1         4  forward
+    A2         14        11  reverse
+    A3         15        18  forward
+    A4         21        24  forward
+    A5         28        25  reverse
+    A6         34        31  reverse
+    A7         35        38  forward
+    A8         41        44  forward
+    A9         48        45  reverse
+    B1         37        40  forward
+    B2         50        47  reverse
+    B3         51        54  forward
+    B4          3         6  forward
+    B5         10         7  reverse
+    B6         16        13  reverse
+    B7         17        20  forward
+    B8         23        26  forward
+    B9         30        27  reverse
+    C1         19        22  forward
+    C2         32        29  reverse
+    C3         33        36  forward
+    C4         39        42  forward
+    C5         46        43  reverse
+    C6         52        49  reverse
+    C7         53         2  forward
+    C8          5         8  forward
+    C9         12         9  reverse
+
+    Parallel groups (a group's coils are in series, each one's out to the next one's in)
+    Paths  Groups
+        1  A1-A9
+        1  B1-B9
+        1  C1-C9
+
+    Slots (angles are in electrical turns)
+    Slot  Angle  Coil
+       1      0  A1 in
+       2   4/27  C7 out
+       3   8/27  B4 in
+       4    4/9  A1 out
+       5  16/27  C8 in
+       6  20/27  B4 out
+       7    8/9  B5 out
+       8   1/27  C8 out
+       9   5/27  C9 out
+      10    1/3  B5 in
+      11  13/27  A2 out
+      12  17/27  C9 in
+      13    7/9  B6 out
+      14  25/27  A2 in
+      15   2/27  A3 in
+      16    2/9  B6 in
+      17  10/27  B7 in
+      18  14/27  A3 out
+      19    2/3  C1 in
+      20  22/27  B7 out
+      21  26/27  A4 in
+      22    1/9  C1 out
+      23   7/27  B8 in
+      24  11/27  A4 out
+      25    5/9  A5 out
+      26  19/27  B8 out
+      27  23/27  B9 out
+      28      0  A5 in
+      29   4/27  C2 out
+      30   8/27  B9 in
+      31    4/9  A6 out
+      32  16/27  C2 in
+      33  20/27  C3 in
+      34    8/9  A6 in
+      35   1/27  A7 in
+      36   5/27  C3 out
+      37    1/3  B1 in
+      38  13/27  A7 out
+      39  17/27  C4 in
+      40    7/9  B1 out
+      41  25/27  A8 in
+      42   2/27  C4 out
+      43    2/9  C5 out
+      44  10/27  A8 out
+      45  14/27  A9 out
+      46    2/3  C5 in
+      47  22/27  B2 out
+      48  26/27  A9 in
+      49    1/9  C6 out
+      50   7/27  B2 in
+      51  11/27  B3 in
+      52    5/9  C6 in
+      53  19/27  C7 in
+      54  23/27  B3 out
     """)
 }
 

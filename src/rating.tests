@@ -70,3 +70,38 @@ test "so are those of a core of any size" (size: u16, pairs: u8, reach: u16, lay
   stator = Stator { slots, poles: 2 * (Int(pairs) + 1), span: 1 + Int(reach) % (slots - 1), layers }
   if conditions.refusal(stator) is none { expect_as_defined(stator) }
 }
+
+// Starts a coil in every other slot, and gives each to the phase whose sixth of a turn it lies in.
+fn coils_in_odd_slots(stator: Stator) -> List<WiredCoil> {
+  List.filled_by(stator.slots / 2, at => {
+    (start, end) = (2 * at, 2 * at + stator.span)
+    sixth = 6 * (start * (stator.poles / 2) % stator.slots) / stator.slots
+    (slot_in, slot_out) = if sixth % 2 == 0 { (start, end) } else { (end, start) }
+    WiredCoil { phase: 2 * sixth % 3, slot_in, slot_out }
+  })
+}
+
+// Whether that layout has this factor, with lower harmonics.
+fn odd_slots_beat(stator: Stator, factor: Int, harmonics: Int?) -> Bool {
+  coils = coils_in_odd_slots(stator)
+  theirs = harmonics_in_hundredths(stator, coils) else return false
+  factor_in_thousandths(stator, coils, 0) == factor and theirs < (harmonics else 100_000)
+}
+
+fn expect_no_needless_harmonics(stator: Stator) {
+  (factor, harmonics) = rated(stator.slots, stator.poles, stator.span, stator.layers)
+  expect (stator, odd_slots_beat(stator, factor, harmonics)) == (stator, false)
+}
+
+test "a coil in every odd slot never has the same factor with lower harmonics, up to 72 slots" {
+  for stator in windable(each(1..=12) * 6) {
+    if stator.layers == 1 and stator.span % 2 == 1 { expect_no_needless_harmonics(stator) }
+  }
+}
+
+test "nor does it in a core of any size" (size: u16, pairs: u8, reach: u16) {
+  slots = 6 * (333 - Int(size) % 333)
+  span = 1 + 2 * (Int(reach) % (slots / 2))
+  stator = Stator { slots, poles: 2 * (Int(pairs) + 1), span, layers: 1 }
+  if conditions.refusal(stator) is none { expect_no_needless_harmonics(stator) }
+}

@@ -23,7 +23,9 @@ None.
     get by typing the chosen span.
 12. Each phase's coils add up to exactly the turns of wire that I asked for.
 13. Every coil has at least one turn, and no two coils differ by more than one.
-14. Without `--turns`, every report and refusal is as it was before there was such an option.
+14. Without `--turns`, every report and refusal is as it would be if there were no such option.
+15. With one layer and an odd span, starting a coil in every odd-numbered slot never gives the same
+    printed factor with lower printed harmonics than the winding that I get.
 
 ## Other rules
 - There are 1 or 2 layers only.

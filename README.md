@@ -82,6 +82,15 @@ mean. That's a staircase with one equally wide step for each slot. Divide its me
 its Fourier component with the requested number of poles, and subtract 1. A percentage that would
 print as more than 999.99% is shown as `over 999.99%`.
 
+## Laying out one layer
+One layer can often be wound in several ways with the same span. The usual layout is one with the
+highest voltage. With an odd span, the command also tries starting a coil in every odd-numbered slot,
+and uses that if it has the same factor and lower harmonics. This goes by the figures as they're
+printed, and all that are `over 999.99%` are equal. It applies to a span that you type, and to each
+row of the table of spans.
+
+No other layout is tried, so an even span, or a slightly lower factor, may allow lower harmonics.
+
 ## Choosing the span
 Without `--span`, the command compares the spans from 1 up to slots / poles, rounded up, and leaves
 out those that it would refuse. It prints their figures and safe numbers of paths, its choice, and
@@ -92,7 +101,7 @@ $ tmp/main --slots 18 --poles 4 --layers 1
 Spans for 18 slots, 4 poles, 1 layer
 Span  Factor  Harmonics  Paths
    1   0.328    126.14%  1
-   3   0.831     88.12%  1
+   3   0.831     17.57%  1
    5   0.945     18.20%  1
 Chosen: span 5
 
@@ -216,6 +225,9 @@ src/proofs/. Each run also counts the coil sides in every slot, though that chec
 - `--turns` changes neither the figures nor the chosen span (up to 36 slots), nor a refusal (up to
   24). Without it, a report has no line or column for the turns.
 - The arithmetic that a refusal prints is right, for every request up to 72 slots.
+- With one layer and an odd span, a coil in every odd-numbered slot, dealt and rated by a separate
+  model, never has the same factor with lower harmonics. That's for every request up to 72 slots,
+  and for random cores of any allowed size.
 - The textbook winding factors and path counts, and that no other way to wind one layer has a higher
   voltage (up to 48 slots), or identical groups for another number of paths (up to 72).
 - Mistakes in the command line, lost output and the exit codes.

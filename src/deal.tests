@@ -2,6 +2,7 @@ import math { tau }
 import ./phasors { Phasor, coil_voltage }
 import ./samples { windable }
 import ./stator { Stator }
+import ./winding { Winding }
 
 // Writes each coil as its starting slot, counted from 1, with a minus sign if it's reversed.
 fn signed_starts(slots: Int, poles: Int, span: Int, layers: Int) -> List<Int> {
@@ -17,7 +18,7 @@ expect signed_starts(9, 8, 1, 2) == [1, -2, 3]
 expect signed_starts(3, 2, 1, 2) == [1]
 
 fn voltages(stator: Stator) -> List<Phasor> {
-  first_phase(Pattern(stator)).map(coil => match coil.direction {
+  Winding(stator).coils(:a).map(coil => match coil.direction {
     :forward => coil_voltage(stator, coil.start, coil.start + stator.span)
     :reverse => coil_voltage(stator, coil.start + stator.span, coil.start)
   })

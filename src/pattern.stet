@@ -71,6 +71,17 @@ pub fn Pattern.new(stator: Stator) -> Pattern {
   }
 }
 
+// One layer with an odd span can always be wound this way too. The report numbers these slots 1, 3,
+// 5 and so on.
+pub fn Pattern.every_other_slot(stator: Stator) -> Pattern {
+  require conditions.refusal(stator) is none, stator.layers == 1, stator.span % 2 == 1
+  claim result.stator == stator
+  claim every slot: Size { result.starts_coil(slot) == (slot % 2 == 0) }
+  claim never panics
+
+  Pattern { stator, starts: :slot_blocks(1) }
+}
+
 pub fn Pattern.starts_coil(self, slot: Size) -> Bool {
   match @starts {
     :every_slot => true

@@ -14,6 +14,9 @@ expect pattern(12, 10, 1, 1).drawn() == "x.x.x.x.x.x."
 expect pattern(24, 4, 6, 1).drawn() == "xx..xx..xx..xx..xx..xx.."
 expect pattern(18, 2, 9, 1).drawn() == "xxx...xxx...xxx..."
 
+expect Pattern.every_other_slot(Stator { slots: 18, poles: 2, span: 9, layers: 1 }).drawn()
+  == "x.x.x.x.x.x.x.x.x."
+
 expect pattern(36, 4, 7, 2).section_slots() == 18
 expect pattern(12, 10, 1, 2).section_slots() == 12
 expect pattern(12, 8, 1, 2).section_slots() == 3

@@ -6,6 +6,20 @@ pub type Harmonics =
   | hundredths(Size)  // of a percent
   | over_limit        // more than 999.99%
 
+// All that are over the limit are equal.
+pub spec fn are_lower(these: Harmonics, those: Harmonics) -> Bool {
+  these is :hundredths(few)
+    and (those is :over_limit or (those is :hundredths(many) and few < many))
+}
+
+// Lower harmonics have a lower rank.
+pub fn Harmonics.rank(self) -> Int {
+  match self {
+    :hundredths(hundredths) => hundredths
+    :over_limit => Int.max_value()
+  }
+}
+
 // The winding factor is in thousandths.
 pub data Rating { factor: u16, harmonics: Harmonics }
 

@@ -44,6 +44,7 @@ test "a figure that's nearly halfway rounds to the nearer side" {
   expect rated(1971, 490, 534, 2).1 == 2104   // 2104.499999994
   expect rated(1689, 814, 135, 2).1 == 24284  // 24283.500000007
   expect rated(1182, 4, 121, 1).1 == 15       // 14.500000017
+  expect rated(1278, 124, 497, 1).1 == 9016   // 9015.5000004, with a coil in every odd slot
 }
 
 fn expect_as_defined(stator: Stator) {

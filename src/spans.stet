@@ -1,7 +1,7 @@
 // Compares a core's spans, and chooses one.
 import ./conditions
 import ./parallel
-import ./rating { Harmonics, Rating }
+import ./rating { Rating, are_lower }
 import ./stator { Core, Span }
 import ./winding { Winding }
 
@@ -70,11 +70,6 @@ spec fn may_be_chosen(rows: [Row], row: Row) -> Bool {
   every other in rows { 10 * row.rating.factor >= 9 * other.rating.factor }
 }
 
-spec fn are_lower(these: Harmonics, those: Harmonics) -> Bool {
-  these is :hundredths(few)
-    and (those is :over_limit or (those is :hundredths(many) and few < many))
-}
-
 spec fn beats(row: Row, other: Row) -> Bool {
   if row.rating.harmonics != other.rating.harmonics {
     return are_lower(row.rating.harmonics, other.rating.harmonics)
@@ -86,12 +81,7 @@ spec fn beats(row: Row, other: Row) -> Bool {
 
 // The row with the least of these is the best.
 fn rank(row: Row) -> (Int, Int, Int) {
-  harmonics = match row.rating.harmonics {
-    :hundredths(hundredths) => hundredths
-    :over_limit => Int.max_value()
-  }
-
-  (harmonics, -Int(row.rating.factor), row.span)
+  (row.rating.harmonics.rank(), -Int(row.rating.factor), row.span)
 }
 
 pub fn choose(rows: [Row]) -> Span {

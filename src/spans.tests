@@ -1,3 +1,5 @@
+import ./rating { Harmonics }
+
 fn compared(slots: Int, poles: Int, layers: Int) -> List<Int> {
   compare(Core { slots, poles, layers }).map(row => row.span)
 }

@@ -10,6 +10,7 @@ import ./conditions
 import ./deal
 import ./divisors { divides, step_back }
 import ./pattern { Pattern, starts_fill_slots, starts_repeat }
+import ./rating { Rating, are_lower, rate }
 import ./stator { Stator }
 import ./wire
 
@@ -100,15 +101,12 @@ fn next_phase(stator: Stator, coils: [Coil], shift: Size) -> List<Coil> {
   coils.map(coil => coil.moved(stator, shift))
 }
 
-pub fn Winding.new(stator: Stator) -> Winding {
-  require conditions.refusal(stator) is none
-  claim result.stator == stator
-
-  // Every request that meets the conditions gets a winding.
+fn wind(pattern: Pattern) -> Winding {
+  claim result.stator == pattern.stator
   claim never panics
   claim terminates
 
-  pattern = Pattern(stator)
+  stator = pattern.stator
   shift = pattern.phase_shift()
   a = deal.first_phase(pattern)
   b = next_phase(stator, a, shift)
@@ -125,6 +123,37 @@ pub fn Winding.new(stator: Stator) -> Winding {
 
   coil_turns = stator.turns.map(turns => wire.share(turns, a.size))
   Winding { stator, section_count: pattern.section_count(), coil_turns, a, b, c }
+}
+
+spec fn improves_on(one: Rating, other: Rating) -> Bool {
+  one.factor == other.factor and are_lower(one.harmonics, other.harmonics)
+}
+
+pub fn Winding.new(stator: Stator) -> Winding {
+  require conditions.refusal(stator) is none
+  claim result.stator == stator
+
+  // With one layer and an odd span, a coil in every other slot wouldn't be an improvement.
+  claim if stator.layers == 1 and stator.span % 2 == 1 {
+    not improves_on(rate(wind(Pattern.every_other_slot(stator))), rate(result))
+  }
+
+  // The usual pattern is only given up for a winding that improves on it.
+  spec plain = wind(Pattern(stator))
+  claim result == plain or improves_on(rate(result), rate(plain))
+
+  // Every request that meets the conditions gets a winding.
+  claim never panics
+  claim terminates
+
+  usual = wind(Pattern(stator))
+  if stator.layers == 2 or stator.span % 2 == 0 { return usual }
+
+  // The usual pattern has the highest voltage, but this one may match it with lower harmonics.
+  other = wind(Pattern.every_other_slot(stator))
+  (before, after) = (rate(usual), rate(other))
+  is_better = after.factor == before.factor and after.harmonics.rank() < before.harmonics.rank()
+  if is_better { other } else { usual }
 }
 
 // Returns a phase's coils in the order that they're connected in series.

@@ -14,6 +14,20 @@ test "lays out the usual winding for 12 slots and 10 poles" {
   expect winding.signed_starts(:c) == [5, -6, -11, 12]
 }
 
+// The figures are those of the usual layout, and then of a coil in every odd slot.
+test "the choice between one layer's two layouts goes by the printed figures" {
+  (slots, poles, span, uses_odd_slots) = each(
+    (180, 2, 27, true),     // 0.96% and 0.58%, with factors of 0.4341 and 0.4336
+    (36, 2, 15, false),     // 0.52% and 0.42%, with factors of 0.956 and 0.927
+    (1980, 2, 987, false),  // 0.22% for both
+    (18, 10, 3, true),      // over 999.99% and 781.79%
+    (18, 14, 3, false),     // over 999.99% for both
+  )
+  winding = Winding(Stator { slots, poles, span, layers: 1 })
+  expect Phase.all.all(phase => winding.coils(phase).all(coil => coil.start % 2 == 0))
+    == uses_odd_slots
+}
+
 test "the check of the slots rejects a missing coil, a spare one and a misplaced one" {
   stator = Stator { slots: 6, poles: 2, span: 3, layers: 1 }
   (starts, is_filled) = each(

@@ -648,6 +648,140 @@ test "rates and lays out a chosen span with the lower harmonics too" with scenar
     """)
 }
 
+test "goes on to longer spans until one has a factor of 0.850" with scenarios {
+  expect_output("--slots 12 --poles 22 --layers 2", 0, """
+    Spans for 12 slots, 22 poles, 2 layers
+    Span  Factor     Harmonics  Paths
+       1   0.250  over 999.99%  1, 2
+       2   0.483  over 999.99%  1, 2
+       3   0.683  over 999.99%  1, 2
+       4   0.837  over 999.99%  1, 2
+       5   0.933  over 999.99%  1, 2
+    Chosen: span 5
+
+    Balanced three-phase winding: 12 slots, 22 poles, span 5, 2 layers
+    Coils: 12, with 4 in each phase
+    Span: slot 1 to slot 6, or 55/12 of an electrical turn (full pitch is 1/2)
+    Winding factor: 0.933, with harmonics of over 999.99%
+    Repeating section: 12 slots and 22 poles, once around the core
+
+    Coils (current enters at the in slot, and leaves at the out slot)
+    Coil  In slot  Out slot  Direction
+    A1          1         6  forward
+    A2          2         7  forward
+    A3         12         7  reverse
+    A4          1         8  reverse
+    B1          9         2  forward
+    B2         10         3  forward
+    B3          8         3  reverse
+    B4          9         4  reverse
+    C1          5        10  forward
+    C2          6        11  forward
+    C3          4        11  reverse
+    C4          5        12  reverse
+
+    Parallel groups (a group's coils are in series, each one's out to the next one's in)
+    Paths  Groups
+        1  A1-A4
+        1  B1-B4
+        1  C1-C4
+        2  A1-A2 | A3-A4
+        2  B1-B2 | B3-B4
+        2  C1-C2 | C3-C4
+
+    Slots (angles are in electrical turns)
+    Slot  Angle  Top     Bottom
+       1      0  A1 in   A4 in
+       2  11/12  A2 in   B1 out
+       3    5/6  B3 out  B2 out
+       4    3/4  B4 out  C3 in
+       5    2/3  C1 in   C4 in
+       6   7/12  C2 in   A1 out
+       7    1/2  A3 out  A2 out
+       8   5/12  A4 out  B3 in
+       9    1/3  B1 in   B4 in
+      10    1/4  B2 in   C1 out
+      11    1/6  C3 out  C2 out
+      12   1/12  C4 out  A3 in
+    """)
+}
+
+test "still leaves out those longer spans that would be refused" with scenarios {
+  expect_output("--slots 30 --poles 16 --layers 1", 0, """
+    Spans for 30 slots, 16 poles, 1 layer
+    Span  Factor     Harmonics  Paths
+       1   0.711       177.71%  1
+       3   0.562       432.70%  1
+       5   0.829       145.39%  1
+       7   0.389  over 999.99%  1
+       9   0.910       137.38%  1
+    Chosen: span 9
+
+    Balanced three-phase winding: 30 slots, 16 poles, span 9, 1 layer
+    Coils: 15, with 5 in each phase
+    Span: slot 1 to slot 10, or 12/5 of an electrical turn (full pitch is 1/2)
+    Winding factor: 0.910, with harmonics of 137.38%
+    Repeating section: 30 slots and 16 poles, once around the core
+
+    Coils (current enters at the in slot, and leaves at the out slot)
+    Coil  In slot  Out slot  Direction
+    A1          1        10  forward
+    A2         12         3  reverse
+    A3          5        14  forward
+    A4         16         7  reverse
+    A5          9        18  forward
+    B1         21        30  forward
+    B2          2        23  reverse
+    B3         25         4  forward
+    B4          6        27  reverse
+    B5         29         8  forward
+    C1         11        20  forward
+    C2         22        13  reverse
+    C3         15        24  forward
+    C4         26        17  reverse
+    C5         19        28  forward
+
+    Parallel groups (a group's coils are in series, each one's out to the next one's in)
+    Paths  Groups
+        1  A1-A5
+        1  B1-B5
+        1  C1-C5
+
+    Slots (angles are in electrical turns)
+    Slot  Angle  Coil
+       1      0  A1 in
+       2   4/15  B2 in
+       3   8/15  A2 out
+       4    4/5  B3 out
+       5   1/15  A3 in
+       6    1/3  B4 in
+       7    3/5  A4 out
+       8  13/15  B5 out
+       9   2/15  A5 in
+      10    2/5  A1 out
+      11    2/3  C1 in
+      12  14/15  A2 in
+      13    1/5  C2 out
+      14   7/15  A3 out
+      15  11/15  C3 in
+      16      0  A4 in
+      17   4/15  C4 out
+      18   8/15  A5 out
+      19    4/5  C5 in
+      20   1/15  C1 out
+      21    1/3  B1 in
+      22    3/5  C2 in
+      23  13/15  B2 out
+      24   2/15  C3 out
+      25    2/5  B3 in
+      26    2/3  C4 in
+      27  14/15  B4 out
+      28    1/5  C5 out
+      29   7/15  B5 in
+      30  11/15  B1 out
+    """)
+}
+
 test "refuses a core that no span can wind, with no span in the heading" with scenarios {
   expect_output("--slots 9 --poles 4 --layers 1", 1, """
     No balanced three-phase winding: 9 slots, 4 poles, 1 layer

@@ -1,4 +1,5 @@
 import ./rating { Harmonics }
+import ./stator { LayerCount, PoleCount }
 
 fn compared(slots: Int, poles: Int, layers: Int) -> List<Int> {
   compare(Core { slots, poles, layers }).map(row => row.span)
@@ -12,6 +13,22 @@ expect compared(3, Int.max_value() - 5, 2) == [1]
 
 expect compare(Core { slots: 24, poles: 4, layers: 1 }).map(row => row.paths)
   == [[1, 2, 4], [1, 2], [1, 2, 4], [1], [1, 2, 4], [1, 2]]
+
+fn expect_a_good_row(core: Core) {
+  if conditions.core_refusal(core) is not none { return }
+  expect (core, compare(core).any(row => row.rating.factor >= 850)) == (core, true)
+}
+
+test "every table has a factor of at least 0.850, up to 144 slots" {
+  set_time_limit(120s)
+  (slots, layers) = (each(1..=48) * 3, each(1, 2))
+  for poles in 2..=2 * slots by 2 { expect_a_good_row(Core { slots, poles, layers }) }
+}
+
+test "so does the table for a core of any size" (size: u16, poles: PoleCount, layers: LayerCount) {
+  set_time_limit(120s)
+  expect_a_good_row(Core { slots: 3 * (1 + Int(size) % 666), poles, layers })
+}
 
 // Each row is a factor and its harmonics, for the spans from 1 up.
 fn chosen(figures: [(u16, Harmonics)]) -> Int {

@@ -26,6 +26,7 @@ None.
 14. Without `--turns`, every report and refusal is as it would be if there were no such option.
 15. With one layer and an odd span, starting a coil in every odd-numbered slot never gives the same
     printed factor with lower printed harmonics than the winding that I get.
+16. A table of spans always has a row with a factor of at least 0.850.
 
 ## Other rules
 - There are 1 or 2 layers only.

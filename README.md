@@ -93,8 +93,11 @@ No other layout is tried, so an even span, or a slightly lower factor, may allow
 
 ## Choosing the span
 Without `--span`, the command compares the spans from 1 up to slots / poles, rounded up, and leaves
-out those that it would refuse. It prints their figures and safe numbers of paths, its choice, and
-then the whole report that you'd get by typing that span.
+out those that it would refuse. If none of them has a printed factor of at least 0.850, it goes on to
+longer spans, shortest first, and stops after the first that has. A still longer span may rate better.
+
+It prints their figures and safe numbers of paths, its choice, and then the whole report that you'd
+get by typing that span.
 
 ```
 $ tmp/main --slots 18 --poles 4 --layers 1
@@ -181,9 +184,10 @@ left empty. Fewer is a mistake in the command line, even for a core that would b
 - A refusal is for the first condition that fails. No choice of slots and directions could then fill
   the core with three phases that have a voltage and are a third of a turn apart, coil for coil.
   If you leave the span out, a core is only refused if that's so for every span.
-- The table of spans has one row for each span up to slots / poles, rounded up, that isn't refused,
-  shortest first, and no other. A row's figures and numbers of paths come from the same winding that
-  you'd get by typing its span.
+- The table of spans has one row for each span that isn't refused, shortest first, up to slots / poles,
+  rounded up, or up to the first with a factor of at least 0.850 if that's longer. It has no other row.
+  That some span always has such a factor is only tested. A row's figures and numbers of paths come
+  from the same winding that you'd get by typing its span.
 - The chosen span is the best in the table, by the three rules under "Choosing the span". The report
   under the table is exactly the one for typing that span.
 
@@ -217,6 +221,8 @@ src/proofs/. Each run also counts the coil sides in every slot, though that chec
 - Each printed row of a table of spans matches the text of that span's own report, and the choice is
   made again from the printed figures. That's for every core up to 72 slots with up to four poles a
   slot, and for some of 216 and 360 slots.
+- A table of spans has a row with a factor of at least 0.850, for every core up to 144 slots, and for
+  random cores of any allowed size.
 - The printed numbers of paths are also read back for random cores of any allowed size, and for a core
   that has each possible number: up to 666 with two layers, and 333 with one.
 - Reports with `--turns` are read back in the same way, with each coil's voltage and inductance

@@ -423,7 +423,8 @@ fn expect_true_comparison(core: Core) {
   Core { slots, poles, layers, turns } = core
   var expected = List<List<Text>>()
   for span in 1..slots {
-    if i128(span - 1) * poles >= slots { break }
+    is_longer = i128(span - 1) * poles >= slots
+    if is_longer and expected.any(row => digits(row[1]) >= 850) { break }
     stator = Stator { slots, poles, span, layers, turns }
     if conditions.refusal(stator) is none {
       expected.push(cells_from_report(span, layout(Winding(stator))))

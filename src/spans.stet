@@ -21,11 +21,19 @@ pub fn row_for(winding: Winding) -> Row {
   }
 }
 
-// The span is at most slots / poles, rounded up, and wouldn't be refused.
-pub spec fn is_compared(core: Core, span: Int) -> Bool {
-  1 <= span < core.slots
-    and (span - 1) * core.poles < core.slots
-    and conditions.refusal(core.with_span(span)) is none
+// A table goes on to longer spans until a row has this factor, in thousandths.
+const good_factor = 850
+
+spec fn is_windable(core: Core, span: Int) -> Bool {
+  1 <= span < core.slots and conditions.refusal(core.with_span(span)) is none
+}
+
+// The span wouldn't be refused. It's at most slots / poles, rounded up, or else no shorter span in
+// the table has a factor of at least 0.850.
+spec fn is_compared(core: Core, rows: [Row], span: Int) -> Bool {
+  is_windable(core, span)
+    and ((span - 1) * core.poles < core.slots
+      or every row in rows { row.span >= span or row.rating.factor < 850 })
 }
 
 // Returns a row for each span that's compared, shortest first.
@@ -37,27 +45,29 @@ pub fn compare(core: Core) -> List<Row> {
 
   // Each span that's compared has one row, and there's no other row.
   claim every span in 1..core.slots {
-    result.any(row => row.span == span) == is_compared(core, span)
+    result.any(row => row.span == span) == is_compared(core, result, span)
   }
 
   claim every at in 1..result.size { result[at - 1].span < result[at].span }
 
   // Each row is for the winding that its span would get if it were typed.
   claim every row in result {
-    is_compared(core, row.span) and row == row_for(Winding(core.with_span(row.span)))
+    is_windable(core, row.span) and row == row_for(Winding(core.with_span(row.span)))
   }
 
   claim never panics
   claim terminates
 
+  full_pitch = core.slots.ceil_div(core.poles)
   var rows = List<Row>()
-  for span in 1..core.slots.ceil_div(core.poles) + 1 {
-    invariant every row in rows { row.span < span and is_compared(core, row.span) }
+  for span in 1..core.slots {
+    invariant every row in rows { row.span < span and is_compared(core, rows, row.span) }
     invariant every row in rows { row == row_for(Winding(core.with_span(row.span))) }
     invariant every shorter in 1..span {
-      if is_compared(core, shorter) { rows.any(row => row.span == shorter) }
+      if is_windable(core, shorter) { rows.any(row => row.span == shorter) }
     }
 
+    if span > full_pitch and rows.any(row => row.rating.factor >= good_factor) { break }
     stator = core.with_span(span)
     if conditions.refusal(stator) is none { rows.push(row_for(Winding(stator))) }
   }

@@ -60,6 +60,12 @@ for layers in 1 2; do
   cmp out report
 done
 
+# The tables that have to go furthest past slots / poles to find a factor of 0.850.
+expect_exit 0 timeout 10 "$PROGRAM" --slots 1998 --poles 3994 --layers 2
+expect_text out 'Chosen: span 698'
+expect_exit 0 timeout 10 "$PROGRAM" --slots 1920 --poles 3838 --layers 1
+expect_text out 'Chosen: span 670'
+
 # The most turns, among the most coils. Each phase's column has to add up to them.
 for layers in 1 2; do
   expect_exit 0 timeout 10 "$PROGRAM" --slots 1998 --poles 2 --layers "$layers" --turns 1000000

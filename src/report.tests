@@ -26,6 +26,17 @@ fn printed_coils(report: Str) -> List<PrintedCoil> {
   })
 }
 
+// Returns the rows of the parallel groups, without the heading or any line below them.
+fn printed_groups(report: Str) -> List<Text> {
+  paragraph(report, "Parallel")[1..].filter(line => not line.starts_with("Ruled out"))
+}
+
+fn offered_paths(report: Str) -> List<Int> {
+  var paths = printed_groups(report).map(row => numbers_in(row)[0])
+  paths.dedup()
+  paths
+}
+
 // A coil's voltage and links grow with its turns. With none printed, all coils count alike.
 fn PrintedCoil.weight(self) -> Int { @turns else 1 }
 
@@ -132,6 +143,23 @@ fn expect_every_path_count(stator: Stator, parallel_rows: [Text]) {
   expect (stator, printed) == (stator, expected)
 }
 
+// Each number of paths in the report without turns is offered or named as ruled out, and not both.
+fn expect_no_path_unmentioned(stator: Stator, report: Str) {
+  var expected = List<Text>()
+  if stator.turns is some(turns) {
+    offered = offered_paths(report)
+    without_turns = offered_paths(layout(Winding(Stator { ..stator, turns: none })))
+    lost = without_turns.filter(paths => not offered.has(paths)).map(paths => "{paths}").join(", ")
+    reason = "the number of paths has to divide {turns}"
+    if lost != "" {
+      expected.push("Ruled out by the turns of wire: {lost} ({reason})")
+    }
+  }
+
+  below_groups = paragraph(report, "Parallel")[1 + printed_groups(report).size..]
+  expect (stator, copy below_groups) == (stator, expected)
+}
+
 // Returns the fewest slots that the coils can be moved by, so that each lands on one of the same
 // phase and direction.
 fn shortest_repeat(stator: Stator, coils: [PrintedCoil]) -> Int {
@@ -232,7 +260,7 @@ fn expect_numbered_in_order(stator: Stator, coils: [PrintedCoil]) {
 fn expect_report_keeps_rules(stator: Stator) {
   report = layout(Winding(stator))
   coils = printed_coils(report)
-  groups = paragraph(report, "Parallel")
+  groups = printed_groups(report)
   slots = paragraph(report, "Slots")
   expect_true_summary(stator, coils, report)
   expect_turns_shared(stator, coils)
@@ -240,8 +268,9 @@ fn expect_report_keeps_rules(stator: Stator) {
   expect_numbered_in_order(stator, coils)
   expect_slots_filled(stator, coils, slots[1..])
   expect_exact_angles(stator, slots[1..])
-  expect_no_circulation(stator, coils, groups[1..])
-  expect_every_path_count(stator, groups[1..])
+  expect_no_circulation(stator, coils, groups)
+  expect_every_path_count(stator, groups)
+  expect_no_path_unmentioned(stator, report)
 }
 
 test "what's printed keeps the rules, for every request of up to 48 slots" {
@@ -314,7 +343,8 @@ test "a core of any size has its turns shared, and only the paths that they allo
     coils = printed_coils(report)
     expect_turns_shared(stator, coils)
     expect "\n{report.lines()[2]}" == expected_turns_line(stator, coils)
-    expect_every_path_count(stator, paragraph(report, "Parallel")[1..])
+    expect_every_path_count(stator, printed_groups(report))
+    expect_no_path_unmentioned(stator, report)
   }
 }
 
@@ -324,7 +354,7 @@ test "every number of paths that any allowed core can have is printed" {
   coils = each(1..=2000 * layers / 6)
   stator = Stator { slots: 6 * coils / layers, poles: 2 * coils, span: 1, layers }
   expect possible_paths(stator).last() == coils
-  expect_every_path_count(stator, paragraph(layout(Winding(stator)), "Parallel")[1..])
+  expect_every_path_count(stator, printed_groups(layout(Winding(stator))))
 }
 
 test "so is each one for a core of any size, with any span and pole count" (
@@ -336,7 +366,7 @@ test "so is each one for a core of any size, with any span and pole count" (
   slots = 3 * (666 - Int(size) % 666)
   stator = Stator { slots, poles: 2 * (Int(pairs) + 1), span: 1 + Int(reach) % (slots - 1), layers }
   if conditions.refusal(stator) is none {
-    expect_every_path_count(stator, paragraph(layout(Winding(stator)), "Parallel")[1..])
+    expect_every_path_count(stator, printed_groups(layout(Winding(stator))))
   }
 }
 
@@ -399,8 +429,7 @@ fn cells_from_report(span: Int, report: Str) -> List<Text> {
   (factor, some(harmonics)) = summary[summary.size - 2].trim_prefix("Winding factor: ")
       .cut_text(", with harmonics of ")
     else panic("expected both figures")
-  var paths = paragraph(report, "Parallel")[1..].map(row => "{numbers_in(row)[0]}")
-  paths.dedup()
+  paths = offered_paths(report).map(count => "{count}")
   ["{span}", "{factor}", "{harmonics}", paths.join(", ")]
 }
 

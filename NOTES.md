@@ -27,6 +27,8 @@ None.
 15. With one layer and an odd span, starting a coil in every odd-numbered slot never gives the same
     printed factor with lower printed harmonics than the winding that I get.
 16. A table of spans always has a row with a factor of at least 0.850.
+17. With `--turns`, each number of paths that I'd get without it is either offered or named as ruled
+    out, and never both.
 
 ## Other rules
 - There are 1 or 2 layers only.

@@ -144,13 +144,15 @@ Paths  Groups
     2  A1-A2 | A3-A4
     2  B1-B2 | B3-B4
     2  C1-C2 | C3-C4
+Ruled out by the turns of wire: 4 (the number of paths has to divide 202)
 ...
 ```
 
 **A number of paths is only offered if it divides the turns.** This winding can have 4 paths with 200
 turns, but not with 202: coils of 51 and 50 turns would have different voltages, and a current would
-circulate between them. The `Paths` column in the table of spans follows the same rule. The turns
-are for all the paths together, so each of the 2 paths above has 101.
+circulate between them. A line below the groups names each number of paths that the turns rule out,
+if there are any. The `Paths` column in the table of spans follows the same rule, with no such line.
+The turns are for all the paths together, so each of the 2 paths above has 101.
 
 The two figures and the repeating section still count every coil alike, so the same span is chosen,
 and a refusal reads the same. There have to be at least slots x layers / 6 turns, so that no coil is
@@ -227,7 +229,8 @@ src/proofs/. Each run also counts the coil sides in every slot, though that chec
   that has each possible number: up to 666 with two layers, and 333 with one.
 - Reports with `--turns` are read back in the same way, with each coil's voltage and inductance
   weighed by its printed turns. That's for every request up to 18 slots, with every remainder of
-  turns, and for four larger cores. The turns and the paths are also read back for random cores.
+  turns, and for four larger cores. The turns and the paths are also read back for random cores. In
+  all of these, the paths that are named as ruled out are just those that leaving `--turns` out adds.
 - `--turns` changes neither the figures nor the chosen span (up to 36 slots), nor a refusal (up to
   24). Without it, a report has no line or column for the turns.
 - The arithmetic that a refusal prints is right, for every request up to 72 slots.

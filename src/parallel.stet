@@ -61,9 +61,35 @@ fn can_split_turns(winding: Winding, split: Split) -> Bool {
   true
 }
 
+spec fn lie_alike(winding: Winding, split: Split) -> Bool {
+  every phase in Phase.all { are_identical(winding.stator, winding.coils(phase), split) }
+}
+
 spec fn is_safe(winding: Winding, split: Split) -> Bool {
-  are_wound_alike(winding, split)
-    and every phase in Phase.all { are_identical(winding.stator, winding.coils(phase), split) }
+  are_wound_alike(winding, split) and lie_alike(winding, split)
+}
+
+// Returns the splits that would be safe if every coil had the same turns of wire.
+fn splits_by_layout(winding: Winding) -> List<Split> {
+  claim every split in result { split.coils_per_group > 0 and lie_alike(winding, split) }
+  claim every groups in 1..=winding.coils(:a).size {
+    split = Split { groups, coils_per_group: winding.coils(:a).size / groups }
+    if lie_alike(winding, split) { result.has(split) }
+  }
+
+  claim every at in 1..result.size { result[at - 1].groups < result[at].groups }
+  claim never panics
+
+  coil_count = winding.coils(:a).size
+  var found = List<Split>()
+  for groups in 1..=coil_count {
+    split = Split { groups, coils_per_group: coil_count / groups }
+    if Phase.all.all(phase => can_split(winding.stator, winding.coils(phase), split)) {
+      found.push(split)
+    }
+  }
+
+  found
 }
 
 // Returns the splits from the fewest groups to the most. The first has all the coils in series.
@@ -82,15 +108,26 @@ pub fn splits(winding: Winding) -> List<Split> {
 
   claim never panics
 
-  coil_count = winding.coils(:a).size
-  var found = List<Split>()
-  for groups in 1..=coil_count {
-    split = Split { groups, coils_per_group: coil_count / groups }
-    lie_alike = Phase.all.all(phase => can_split(winding.stator, winding.coils(phase), split))
-    if lie_alike and can_split_turns(winding, split) { found.push(split) }
+  splits_by_layout(winding).filter(split => can_split_turns(winding, split))
+}
+
+// Returns the splits that only the turns of wire make unsafe, from the fewest groups to the most.
+pub fn ruled_out(winding: Winding) -> List<Split> {
+  // Each split that the layout allows is either offered or ruled out, and never both.
+  claim every groups in 1..=winding.coils(:a).size {
+    split = Split { groups, coils_per_group: winding.coils(:a).size / groups }
+    if lie_alike(winding, split) { result.has(split) != splits(winding).has(split) }
   }
 
-  found
+  // The turns aren't blamed for any other.
+  claim every split in result {
+    lie_alike(winding, split) and not are_wound_alike(winding, split)
+  }
+
+  claim every at in 1..result.size { result[at - 1].groups < result[at].groups }
+  claim never panics
+
+  splits_by_layout(winding).filter(split => not can_split_turns(winding, split))
 }
 
 // The turns rule a split out just if they can't be divided equally among its groups.

@@ -210,12 +210,24 @@ fn parallel_table(winding: Winding) -> Text {
     + unicode.format_table(rows, [:right, :left])
 }
 
+// Returns the line that follows the parallel groups, or nothing if the turns take no paths away.
+fn ruled_out_line(winding: Winding) -> Text {
+  claim result.is_empty() == parallel.ruled_out(winding).is_empty()
+
+  turns = winding.stator.turns else return ""
+  lost = parallel.ruled_out(winding)
+  if lost.is_empty() { return "" }
+  paths = lost.map(split => "{split.groups}").join(", ")
+  "Ruled out by the turns of wire: {paths} (the number of paths has to divide {turns})\n"
+}
+
 pub fn layout(winding: Winding) -> Text {
-  claim result.contains(parallel_table(winding))
+  claim result.contains(parallel_table(winding) + ruled_out_line(winding))
   claim never panics
   claim terminates
 
-  [summary(winding), coil_table(winding), parallel_table(winding), slot_table(winding)].join("\n")
+  groups = parallel_table(winding) + ruled_out_line(winding)
+  [summary(winding), coil_table(winding), groups, slot_table(winding)].join("\n")
 }
 
 fn span_cells(row: Row) -> List<Text> {

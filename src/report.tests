@@ -175,6 +175,17 @@ fn shortest_repeat(stator: Stator, coils: [PrintedCoil]) -> Int {
   stator.slots
 }
 
+// Whether winding the first section, and copying it around the core, gives each coil its own turns.
+fn copies_have_right_turns(coils: [PrintedCoil], section: Int) -> Bool {
+  var first_seen = Map<Int, Int>()
+  for coil in coils {
+    start = if coil.direction == "forward" { coil.slot_in } else { coil.slot_out }
+    if first_seen.get_or_insert(start % section, coil.weight()) != coil.weight() { return false }
+  }
+
+  true
+}
+
 // A trip around the core is a turn for each pole pair, and a span covers its share of that trip.
 fn turns_in_span(stator: Stator) -> Text {
   common = stator.span.gcd(stator.slots)
@@ -237,12 +248,14 @@ fn expect_true_summary(stator: Stator, coils: [PrintedCoil], report: Str) {
   section = shortest_repeat(stator, coils)
   section_poles = i128(poles) * section / slots
   repeats = if section == slots { "once" } else { "{slots / section} times" }
+  is_copied = copies_have_right_turns(coils, section)
+  caveat = if is_copied { "" } else { ", but not with the same turns of wire" }
   expect report.split_text("\n\n").first() == """
     Balanced three-phase winding: {slots} slots, {poles} poles, span {span}, {layers}
     Coils: {coils.size}, with {in_phase} in each phase{expected_turns_line(stator, coils)}
     Span: slot 1 to slot {first.slot_out}, or {pitch} of an electrical turn (full pitch is 1/2)
     Winding factor: {factor}, with harmonics of {harmonics}
-    Repeating section: {section} slots and {section_poles} poles, {repeats} around the core
+    Repeating section: {section} slots and {section_poles} poles, {repeats} around the core{caveat}
     """
 }
 
@@ -342,7 +355,7 @@ test "a core of any size has its turns shared, and only the paths that they allo
     report = layout(Winding(stator))
     coils = printed_coils(report)
     expect_turns_shared(stator, coils)
-    expect "\n{report.lines()[2]}" == expected_turns_line(stator, coils)
+    expect_true_summary(stator, coils, report)
     expect_every_path_count(stator, printed_groups(report))
     expect_no_path_unmentioned(stator, report)
   }

@@ -154,9 +154,12 @@ circulate between them. A line below the groups names each number of paths that 
 if there are any. The `Paths` column in the table of spans follows the same rule, with no such line.
 The turns are for all the paths together, so each of the 2 paths above has 101.
 
-The two figures and the repeating section still count every coil alike, so the same span is chosen,
-and a refusal reads the same. There have to be at least slots x layers / 6 turns, so that no coil is
-left empty. Fewer is a mistake in the command line, even for a core that would be refused.
+If any coil's turns differ from its twin's in another section, the summary's line about the repeating
+section ends with `but not with the same turns of wire`. Then don't wind one section and copy it.
+
+The two figures and the section's size still count every coil alike, so the same layout and span are
+chosen, and a refusal reads the same. There have to be at least slots x layers / 6 turns, so that no
+coil is left empty. Fewer is a mistake in the command line, even for a core that would be refused.
 
 ## How sure it is
 **Proved,** for 1 to 2000 slots and any number of poles:
@@ -181,7 +184,8 @@ left empty. Fewer is a mistake in the command line, even for a core that would b
   tested.
 - `--turns` rules out just those numbers of paths that don't divide the turns.
 - The coils' slots, phases and directions repeat after the repeating section, and no sooner. Their
-  turns of wire may differ from one section to the next.
+  turns of wire may differ from one section to the next. That the summary says so, just when they
+  do, is only tested.
 - Each slot's angle is worked out exactly.
 - A refusal is for the first condition that fails. No choice of slots and directions could then fill
   the core with three phases that have a voltage and are a third of a turn apart, coil for coil.
@@ -229,8 +233,9 @@ src/proofs/. Each run also counts the coil sides in every slot, though that chec
   that has each possible number: up to 666 with two layers, and 333 with one.
 - Reports with `--turns` are read back in the same way, with each coil's voltage and inductance
   weighed by its printed turns. That's for every request up to 18 slots, with every remainder of
-  turns, and for four larger cores. The turns and the paths are also read back for random cores. In
-  all of these, the paths that are named as ruled out are just those that leaving `--turns` out adds.
+  turns, and for four larger cores. The summary, the turns and the paths are also read back for
+  random cores. In all of these, the paths that are named as ruled out are just those that you'd gain
+  by leaving `--turns` out.
 - `--turns` changes neither the figures nor the chosen span (up to 36 slots), nor a refusal (up to
   24). Without it, a report has no line or column for the turns.
 - The arithmetic that a refusal prints is right, for every request up to 72 slots.

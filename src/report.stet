@@ -100,6 +100,7 @@ fn summary(winding: Winding) -> Text {
   count = winding.section_count
   section = "{stator.slots / count} slots and {stator.poles / count} poles"
   repeats = if count == 1 { "once" } else { "{count} times" }
+  caveat = if winding.turns_repeat() { "" } else { ", but not with the same turns of wire" }
   opening = """
     Balanced three-phase winding: {heading(stator)}
     Coils: {3 * coils}, with {coils} in each phase
@@ -109,7 +110,7 @@ fn summary(winding: Winding) -> Text {
   opening + turns_line(winding) + """
     Span: slot 1 to slot {stator.span + 1}, or {pitch} of an electrical turn (full pitch is 1/2)
     Winding factor: {factor_text(factor)}, with harmonics of {harmonics_text(harmonics)}
-    Repeating section: {section}, {repeats} around the core
+    Repeating section: {section}, {repeats} around the core{caveat}
 
     """
 }

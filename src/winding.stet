@@ -165,6 +165,13 @@ pub fn Winding.coils(self, phase: Phase) -> [Coil] {
   }
 }
 
+// Whether each coil has the same turns of wire as its twins in the other sections. The spare turns
+// are spread evenly, so it does just if they divide among the sections, as with groups in parallel.
+pub fn Winding.turns_repeat(self) -> Bool {
+  turns = @stator.turns else return true
+  turns % @section_count == 0
+}
+
 // Each winding is balanced in the very sense that a refusal rules out.
 pub proof fn windings_are_balanced(winding: Winding) {
   claim balance.is_balanced(winding.stator, winding.coils(:a), winding.coils(:b), winding.coils(:c))

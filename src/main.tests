@@ -793,7 +793,7 @@ test "refuses a core that no span can wind, with no span in the heading" with sc
 
 test "refuses a core of one slot" with scenarios {
   expect_output("--slots 1 --poles 2 --layers 2", 1, """
-    No balanced three-phase winding: 1 slots, 2 poles, 2 layers
+    No balanced three-phase winding: 1 slot, 2 poles, 2 layers
     The slot count has to be divisible by 3 x gcd(slots, pole pairs).
     1 is not divisible by 3 x gcd(1, 1) = 3.
     The phases can't be a third of a turn apart, whatever the span or layers.
@@ -1352,7 +1352,8 @@ fn expect_answered_with_no_span(slots: Int, poles: Int, layers: Int) {
 
       opening = if has_span { "Spans for" } else { "No balanced three-phase winding:" }
       expect result.exit_code == Int(not has_span) and result.stderr == ""
-      expect result.stdout.starts_with("{opening} {slots} slots, {poles} poles, {layers} layer")
+      core = if slots == 1 { "1 slot" } else { "{slots} slots" }
+      expect result.stdout.starts_with("{opening} {core}, {poles} poles, {layers} layer")
     } else {
       expect result.exit_code == 2 and result.stdout == "" and result.stderr.lines().size == 1
     }

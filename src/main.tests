@@ -800,6 +800,18 @@ test "refuses a core of one slot" with scenarios {
     """)
 }
 
+test "no answer for the smallest cores has a plural after a count of 1" with scenarios {
+  (slots, poles, layers) = (each(1..=6), each(2, 4), each(1, 2))
+  with_tool(() => {
+    for more in ["", " --span 1", " --turns 1", " --turns 2"] {
+      output = run_command("--slots {slots} --poles {poles} --layers {layers}{more}").stdout
+      for noun in ["slots", "poles", "layers", "coils", "turns", "paths", "times"] {
+        expect not output.contains(" 1 {noun}")
+      }
+    }
+  })
+}
+
 test "shares turns that divide evenly" with scenarios {
   expect_output("--slots 12 --poles 4 --span 3 --layers 2 --turns 200", 0, """
     Balanced three-phase winding: 12 slots, 4 poles, span 3, 2 layers

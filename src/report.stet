@@ -38,7 +38,9 @@ fn heading(stator: Stator) -> Text {
 }
 
 fn core_heading(core: Core) -> Text {
-  "{core.slots} slots, {core.poles} poles, " + core.layers.with_noun("layer", "layers")
+  // with_noun would put a comma in 1998.
+  slots = if core.slots == 1 { "1 slot" } else { "{core.slots} slots" }
+  "{slots}, {core.poles} poles, " + core.layers.with_noun("layer", "layers")
 }
 
 fn core_explanation(core: Core, refusal: CoreRefusal) -> Text {

@@ -174,15 +174,20 @@ coil is left empty. Fewer is a mistake in the command line, even for a core that
   A1, C1 is the same after B1, and so on for every coil.
 - A phase's coils never work against each other: any two are less than a sixth of an electrical turn
   apart. The two sides of a coil never cancel.
+- With one layer and an odd span, the layout with a coil in every other slot never has the same factor
+  and lower harmonics than the winding that you get. The usual layout is only given up for one that
+  has the same factor and lower harmonics.
 - With `--turns`, each phase's coils add up to exactly those turns, and its first k coils get k times
   the average, rounded up. Every coil has at least one turn, and no two differ by more than one.
 - Groups that are offered in parallel have the same voltages and the same turns of wire, coil for
   coil, and are one arrangement repeated evenly around the core.
 - The report lists every number of paths that the winding can safely have, and no other. Each comes
   once, fewest first, with three rows. That none is missing is proved only for groups of consecutive
-  coils, such as A1-A2 and A3-A4. That the coils' numbering hides no other way to group them is only
-  tested.
-- `--turns` rules out just those numbers of paths that don't divide the turns.
+  coils, such as A1-A2 and A3-A4. That the coils' numbering hides no other groups that repeat evenly
+  around the core is only tested.
+- `--turns` rules out just those numbers of paths that don't divide the turns. Each number that the
+  coils' layout allows is either offered or ruled out, and never both. That the layout is the same
+  without `--turns` is only tested.
 - The coils' slots, phases and directions repeat after the repeating section, and no sooner. Their
   turns of wire may differ from one section to the next. That the summary says so, just when they
   do, is only tested.
@@ -204,9 +209,10 @@ src/proofs/. Each run also counts the coil sides in every slot, though that chec
 - Reading the command line is only tested.
 - The proofs are about the winding or the refusal that's worked out, and which rows the tables of
   paths and spans have. Writing that out as text is only tested. That includes the summary, the coil
-  and slot tables, the `Turns` column, the coil names in each group, and a refusal's words and numbers.
+  and slot tables, the `Turns` column, the coil names in each group, the line about paths that are
+  ruled out, and a refusal's words and numbers.
 - The two figures are worked out in floating point. Their values and their rounding are only tested.
-  The proofs about the choice take the rounded figures as given.
+  The proofs about the choice of layout and span take the rounded figures as given.
 - The proof about refusals leaves out phases that match only in their total voltage, and not coil for
   coil. Nothing here, proved or tested, is about coils of mixed spans.
 - "Voltage" means the voltage from the field with the requested number of poles, without harmonics.

@@ -174,9 +174,10 @@ coil is left empty. Fewer is a mistake in the command line, even for a core that
   A1, C1 is the same after B1, and so on for every coil.
 - A phase's coils never work against each other: any two are less than a sixth of an electrical turn
   apart. The two sides of a coil never cancel.
-- With one layer and an odd span, the layout with a coil in every other slot never has the same factor
-  and lower harmonics than the winding that you get. The usual layout is only given up for one that
-  has the same factor and lower harmonics.
+- With one layer and an odd span, the second layout that's tried never has the same factor and lower
+  harmonics than the winding that you get. The usual layout is only given up for one that has the same
+  factor and lower harmonics. That the second layout's coils start in the odd-numbered slots is only
+  tested.
 - With `--turns`, each phase's coils add up to exactly those turns, and its first k coils get k times
   the average, rounded up. Every coil has at least one turn, and no two differ by more than one.
 - Groups that are offered in parallel have the same voltages and the same turns of wire, coil for
@@ -186,8 +187,8 @@ coil is left empty. Fewer is a mistake in the command line, even for a core that
   coils, such as A1-A2 and A3-A4. That the coils' numbering hides no other groups that repeat evenly
   around the core is only tested.
 - `--turns` rules out just those numbers of paths that don't divide the turns. Each number that the
-  coils' layout allows is either offered or ruled out, and never both. That the layout is the same
-  without `--turns` is only tested.
+  coils' layout allows is either offered or ruled out, and never both. That those are the numbers
+  you'd get without `--turns` is only tested.
 - The coils' slots, phases and directions repeat after the repeating section, and no sooner. Their
   turns of wire may differ from one section to the next. That the summary says so, just when they
   do, is only tested.

@@ -101,6 +101,7 @@ fn next_phase(stator: Stator, coils: [Coil], shift: Size) -> List<Coil> {
   coils.map(coil => coil.moved(stator, shift))
 }
 
+// Starts a coil in each of the pattern's slots, and deals the coils to the phases.
 fn wind(pattern: Pattern) -> Winding {
   claim result.stator == pattern.stator
   claim never panics

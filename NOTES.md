@@ -9,43 +9,35 @@ None.
 2. If it says "balanced", the three phases have the same number of coils, and sit exactly a third
    of an electrical turn apart.
 3. Groups that it offers in parallel are electrically identical, so no current circulates in them.
-4. It only turns my core away if no balanced winding exists, and the condition that it names
-   really fails.
+4. It only turns my core away if no balanced winding exists with my span, or with any span at all if
+   I left it out. The condition that it names really fails.
 5. The coils of a phase never work against each other, so a phase always has a voltage.
 6. A slot's angle is exact, and never rounded.
-7. The report shows every number of paths that the winding can safely have, and no other.
+7. The report offers every number of paths that the winding can safely have, and no other. With
+   `--turns`, each number that I'd get without it is either offered or named as ruled out, and never
+   both.
 8. Any request that I type is answered promptly: with a winding, a refusal or a mistake in the
    command line.
-9. If I leave the span out, my core is turned away only if no span at all could wind it.
-10. The chosen span is in the table of spans, and no other row beats it by README.md's rules for the
-    choice, which go by the figures as they're printed.
+9. A table of spans always has a row with a factor of at least 0.850.
+10. The chosen span is in that table, and no other row beats it by README.md's rules for the choice,
+    which go by the figures as they're printed.
 11. Each row agrees with that span's own report, and the report under the table is exactly what I'd
     get by typing the chosen span.
-12. Each phase's coils add up to exactly the turns of wire that I asked for.
-13. Every coil has at least one turn, and no two coils differ by more than one.
-14. Without `--turns`, every report and refusal is as it would be if there were no such option.
-15. With one layer and an odd span, starting a coil in every odd-numbered slot never gives the same
+12. Each phase's coils add up to exactly the turns of wire that I asked for. Every coil has at least
+    one turn, and no two coils differ by more than one.
+13. With one layer and an odd span, starting a coil in every odd-numbered slot never gives the same
     printed factor with lower printed harmonics than the winding that I get.
-16. A table of spans always has a row with a factor of at least 0.850.
-17. With `--turns`, each number of paths that I'd get without it is either offered or named as ruled
-    out, and never both.
 
 ## Other rules
-- There are 1 or 2 layers only.
-- Every coil has the one span that was asked for or chosen, so a refusal says nothing about
-  concentric or other mixed-span windings.
-- A span is the number of slots that a coil steps over. A coil from slot 1 to slot 8 has a span of 7.
 - A winding exists when all of these hold. A refusal names the first that fails, on standard output.
   1. 3 x gcd(slots, pole pairs) divides the slots.
   2. For one layer, 2 divides the slots, and so does 2 x gcd(slots, span).
   3. The slots don't divide span x pole pairs.
 - With no span, a refusal names the first of those that no span can mend: the first condition, or
   an odd slot count for one layer. So a core of one slot is refused by the first.
-- A slot count outside 1 to 2000 is a mistake in the command line, whether or not such a core could
-  be balanced. Poles have no limit but the size of an integer.
-- An odd pole count, or a span that isn't less than the slots, is a mistake in the command line.
-- If an option is given twice, its last value counts.
 - A refusal's advice is only about the condition that it names, so a later one may then fail.
+- If an option is given twice, its last value counts.
+- The fewest turns allowed aren't rounded down, so 25 slots in two layers need 9 turns.
 - Coil A1 is always a forward coil that starts in slot 1. A forward coil's current goes in at its
   starting slot, and comes out one span further on. Angles grow with the slot number.
 - With two layers, a coil starts in the top of a slot and ends in the bottom of another.
@@ -53,11 +45,6 @@ None.
 - Equal voltages aren't enough for groups in parallel. They also have to lie alike around the core,
   so that their inductances match. So one layer with 24 slots, 8 poles and a span of 2 is offered
   2 paths and not 4.
-- With `--turns`, groups in parallel also need the same turns, coil for coil (rule 3). So a number of
-  paths is only offered if it divides the turns, in the report and in the table of spans (rule 11).
-- The fewest turns allowed, slots x layers / 6, isn't rounded down. So 25 slots in two layers need 9
-  turns, and 8 is a mistake in the command line, though that core would be refused anyway.
-- The numbers of paths are listed fewest first, each with one row for A, one for B and one for C.
 - The repeating section is the shortest that repeats with the same directions. With one layer, it may
   be longer than slots / gcd(slots, pole pairs).
 - The summary gives all of a span's angle, so a span of three poles is 3/2 of a turn. The slot table

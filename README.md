@@ -10,10 +10,12 @@ Build it with `stet build`, which writes tmp/main. Only `--span` and `--turns` m
 | Option | Meaning |
 |-|-|
 | `--slots` | The slots in the core, from 1 to 2000 |
-| `--poles` | The magnetic poles, an even number |
-| `--span` | The slots that a coil steps over. A coil from slot 1 to slot 8 has a span of 7. Optional |
+| `--poles` | The magnetic poles: an even number, from 2 up to the size of a 64-bit integer |
+| `--span` | The slots that a coil steps over, from 1 to one less than the slots. A coil from slot 1 to slot 8 has a span of 7. Optional |
 | `--layers` | The coil sides in each slot: 1 or 2 |
 | `--turns` | The turns of wire in one phase, all its coils together, from 1 to 1000000. Optional |
+
+Any other value is a mistake in the command line, whether or not the core could be balanced.
 
 ```
 $ tmp/main --slots 6 --poles 4 --span 1 --layers 2

@@ -1,0 +1,53 @@
+Spans for 12 slots, 4 poles, 2 layers
+Span  Factor  Harmonics  Paths
+   1   0.500      9.66%  1, 2
+   2   0.866      9.66%  1, 2
+   3   1.000      9.66%  1, 2
+Chosen: span 3
+
+Balanced three-phase winding: 12 slots, 4 poles, span 3, 2 layers
+Coils: 12, with 4 in each phase
+Turns of wire: 202 in each phase, with 50 or 51 in each coil
+Span: slot 1 to slot 4, or 1/2 of an electrical turn (full pitch is 1/2)
+Winding factor: 1.000, with harmonics of 9.66%
+Repeating section: 6 slots and 2 poles, 2 times around the core
+
+Coils (current enters at the in slot, and leaves at the out slot)
+Coil  In slot  Out slot  Direction  Turns
+A1          1         4  forward       51
+A2          7         4  reverse       50
+A3          7        10  forward       51
+A4          1        10  reverse       50
+B1          3         6  forward       51
+B2          9         6  reverse       50
+B3          9        12  forward       51
+B4          3        12  reverse       50
+C1          5         8  forward       51
+C2         11         8  reverse       50
+C3         11         2  forward       51
+C4          5         2  reverse       50
+
+Parallel groups (a group's coils are in series, each one's out to the next one's in)
+Paths  Groups
+    1  A1-A4
+    1  B1-B4
+    1  C1-C4
+    2  A1-A2 | A3-A4
+    2  B1-B2 | B3-B4
+    2  C1-C2 | C3-C4
+Ruled out by the turns of wire: 4 (the number of paths has to divide 202)
+
+Slots (angles are in electrical turns)
+Slot  Angle  Top     Bottom
+   1      0  A1 in   A4 in
+   2    1/6  C4 out  C3 out
+   3    1/3  B1 in   B4 in
+   4    1/2  A2 out  A1 out
+   5    2/3  C1 in   C4 in
+   6    5/6  B2 out  B1 out
+   7      0  A3 in   A2 in
+   8    1/6  C2 out  C1 out
+   9    1/3  B3 in   B2 in
+  10    1/2  A4 out  A3 out
+  11    2/3  C3 in   C2 in
+  12    5/6  B4 out  B3 out

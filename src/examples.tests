@@ -39,11 +39,19 @@ test "lists 1, 2 and 4 paths for one layer" with scenarios {
   expect_report("--slots 24 --poles 4 --span 5 --layers 1", "four_paths_in_one_layer.txt")
 }
 
+test "doesn't offer 4 paths where coils of one voltage don't lie alike" with scenarios {
+  expect_report("--slots 24 --poles 8 --span 2 --layers 1", "unevenly_spaced_coils.txt")
+}
+
 test "a span of three poles isn't shown as full pitch" with scenarios {
   with_tool(() => {
     expect run_command("--slots 36 --poles 12 --span 9 --layers 2").stdout.lines()[2]
       == "Span: slot 1 to slot 10, or 3/2 of an electrical turn (full pitch is 1/2)"
   })
+}
+
+test "lays out a span of three poles" with scenarios {
+  expect_report("--slots 12 --poles 4 --span 9 --layers 2", "span_of_three_poles.txt")
 }
 
 test "a poor span is still used, and its figures show it" with scenarios {
@@ -56,6 +64,10 @@ test "a poor span is still used, and its figures show it" with scenarios {
     result = run_command("{arguments} --layers 2")
     expect result.exit_code == 0 and result.stdout.lines()[3] == line
   })
+}
+
+test "lays out the last slot count that's given" with scenarios {
+  expect_report("--slots 3600 --slots 6 --poles 4 --span 1 --layers 2", "last_slot_count.txt")
 }
 
 test "refuses a core whose phases can't be a third of a turn apart" with scenarios {
@@ -195,6 +207,11 @@ test "starts a coil in every odd slot where that lowers the harmonics" with scen
   expect_report("--slots 18 --poles 8 --span 3 --layers 1", "odd_slots_layout.txt")
 }
 
+test "starts a coil in every odd slot where the usual layout's harmonics are over the limit"
+    with scenarios {
+  expect_report("--slots 18 --poles 10 --span 3 --layers 1", "odd_slots_under_the_limit.txt")
+}
+
 test "keeps a phase's coils side by side where the harmonics are the same" with scenarios {
   expect_report("--slots 18 --poles 2 --span 9 --layers 1", "usual_layout.txt")
 }
@@ -290,6 +307,13 @@ test "says when a section repeats with other turns of wire" with scenarios {
   expect_report(
     "--slots 12 --poles 4 --span 3 --layers 2 --turns 201",
     "section_with_other_turns.txt",
+  )
+}
+
+test "says when one layer's section repeats with other turns of wire" with scenarios {
+  expect_report(
+    "--slots 24 --poles 4 --span 5 --layers 1 --turns 101",
+    "section_with_other_turns_in_one_layer.txt",
   )
 }
 

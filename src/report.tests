@@ -1,41 +1,13 @@
-// These tests read the printed report back, as a technician would, and check the rules on that.
+// These tests check the rules on the printed report of a winding. Refusals are in refusals.tests,
+// and tables of spans in span_tables.tests.
 import ./figures { WiredCoil, factor_in_thousandths, harmonics_in_hundredths }
 import ./path_counts { possible_paths }
 import ./phasors { Phasor, coil_voltage }
-import ./samples { requests, windable }
+import ./printed {
+  PrintedCoil, group_coils, number, offered_paths, paragraph, printed_coils, printed_groups,
+}
+import ./samples { windable }
 import ./stator { LayerCount, PoleCount, TurnCount }
-
-data PrintedCoil { name: Text, slot_in: Int, slot_out: Int, direction: Text, turns: Int? }
-
-fn number(word: Str) -> Int { word.to_int() else panic("expected a number") }
-
-// Returns the lines that follow the title of one of the report's paragraphs.
-fn paragraph(report: Str, title: Str) -> List<Text> {
-  [found] = report.split_text("\n\n").filter(text => text.starts_with(title))
-    else panic("a paragraph is missing or repeated")
-  found.lines()[1..].map(line => "{line}")
-}
-
-fn printed_coils(report: Str) -> List<PrintedCoil> {
-  paragraph(report, "Coils")[1..].map(line => {
-    words = line.words().list()
-    [name, slot_in, slot_out, direction, ..] = words else panic("expected four columns")
-    if words.size > 5 { panic("expected no column after the turns") }
-    turns = words.get(4).map(word => number(word))
-    PrintedCoil { name, slot_in: number(slot_in), slot_out: number(slot_out), direction, turns }
-  })
-}
-
-// Returns the rows of the parallel groups, without the heading or any line below them.
-fn printed_groups(report: Str) -> List<Text> {
-  paragraph(report, "Parallel")[1..].filter(line => not line.starts_with("Ruled out"))
-}
-
-fn offered_paths(report: Str) -> List<Int> {
-  var paths = printed_groups(report).map(row => numbers_in(row)[0])
-  paths.dedup()
-  paths
-}
 
 // A coil's voltage and links grow with its turns. With none printed, all coils count alike.
 fn PrintedCoil.weight(self) -> Int { @turns else 1 }
@@ -84,14 +56,6 @@ fn expect_exact_angles(stator: Stator, slot_rows: [Text]) {
     expect numerator.gcd(denominator) == 1
     expect numerator * stator.slots == i128(slot) * stator.poles / 2 % stator.slots * denominator
   }
-}
-
-// Returns the coils of a group such as "A4-A6" or "A4".
-fn group_coils(coils: [PrintedCoil], group: Str) -> List<PrintedCoil> {
-  (first, last) = group.cut('-')
-  start = coils.find_where(coil => coil.name == first) else panic("no such coil")
-  end = coils.find_where(coil => coil.name == (last else first)) else panic("no such coil")
-  copy coils[start..end + 1]
 }
 
 // Stands for the inductance between two circuits. How strongly two coil sides are linked depends
@@ -380,145 +344,5 @@ test "so is each one for a core of any size, with any span and pole count" (
   stator = Stator { slots, poles: 2 * (Int(pairs) + 1), span: 1 + Int(reach) % (slots - 1), layers }
   if conditions.refusal(stator) is none {
     expect_every_path_count(stator, printed_groups(layout(Winding(stator))))
-  }
-}
-
-fn numbers_in(line: Str) -> List<Int> {
-  line.bytes.split_where(byte => not byte.is_digit()).filter_map(digits => digits.to_int())
-}
-
-// Checks that the line's numbers are the request's, and that its arithmetic is right.
-fn expect_failed_condition(stator: Stator, line: Str) {
-  Stator { slots, poles, span, layers, .. } = stator
-  expect match numbers_in(line) {
-    [count, 3, again, pairs, divisor] => [count, again, pairs] == [slots, slots, poles / 2]
-      and divisor == 3 * slots.gcd(pairs)
-      and slots % divisor != 0
-    [count, 2] => layers == 1 and count == slots and slots % 2 != 0
-    [count, 2, again, reach, divisor] => layers == 1
-      and [count, again, reach] == [slots, slots, span]
-      and divisor == 2 * slots.gcd(span)
-      and slots % divisor != 0
-    [reach, pairs, count] =>
-      [reach, pairs, count] == [span, poles / 2, slots] and span * pairs % slots == 0
-    else => false
-  }
-}
-
-test "the arithmetic that a refusal shows is right, for every request of up to 72 slots" {
-  slots = each(2..=72)
-  for stator in requests(slots) {
-    refusal = conditions.refusal(stator) else continue
-    expect_failed_condition(stator, refused(stator, refusal).lines()[2])
-  }
-}
-
-test "a core's refusal is the one for each of its spans, with no span in the heading" {
-  for stator in requests(each(2..=24)) {
-    reason = conditions.core_refusal(stator.core()) else continue
-    refusal = conditions.refusal(stator) else panic("a span mends a refused core")
-    expect refused_core(stator.core(), reason)
-      == refused(stator, refusal).replace(" span {stator.span},", "")
-  }
-}
-
-test "a refusal is the same with turns of wire as without" {
-  for stator in requests(each(2..=24)) {
-    refusal = conditions.refusal(stator) else continue
-    wound = Stator { ..stator, turns: 101 }
-    expect conditions.refusal(wound) == refusal
-    expect refused(wound, refusal) == refused(stator, refusal)
-    reason = conditions.core_refusal(wound.core()) else continue
-    expect refused_core(wound.core(), reason) == refused_core(stator.core(), reason)
-  }
-}
-
-// A figure such as "0.902" or "1.11%", without its point.
-fn digits(figure: Str) -> Int { number(figure.replace(".", "").trim_suffix("%")) }
-
-// Returns the cells that a span's row should have, taken from the text of its own report.
-fn cells_from_report(span: Int, report: Str) -> List<Text> {
-  summary = paragraph(report, "Balanced")
-  (factor, some(harmonics)) = summary[summary.size - 2].trim_prefix("Winding factor: ")
-      .cut_text(", with harmonics of ")
-    else panic("expected both figures")
-  paths = offered_paths(report).map(count => "{count}")
-  ["{span}", "{factor}", "{harmonics}", paths.join(", ")]
-}
-
-// Makes the choice by eye, crossing rows off by one rule after another.
-fn choice_by_eye(rows: [List<Text>]) -> Int {
-  highest = rows.map(row => digits(row[1])).max() else panic("the table is empty")
-  var left = rows.filter(row => 10 * digits(row[1]) >= 9 * highest)
-  if left.any(row => row[2] != "over 999.99%") {
-    left.retain(row => row[2] != "over 999.99%")
-    lowest = left.map(row => digits(row[2])).min()
-    left.retain(row => digits(row[2]) == lowest)
-  }
-
-  strongest = left.map(row => digits(row[1])).max()
-  left.retain(row => digits(row[1]) == strongest)
-  left.map(row => number(row[0])).min() else panic("no row is left")
-}
-
-fn expect_true_comparison(core: Core) {
-  Core { slots, poles, layers, turns } = core
-  var expected = List<List<Text>>()
-  for span in 1..slots {
-    is_longer = i128(span - 1) * poles >= slots
-    if is_longer and expected.any(row => digits(row[1]) >= 850) { break }
-    stator = Stator { slots, poles, span, layers, turns }
-    if conditions.refusal(stator) is none {
-      expected.push(cells_from_report(span, layout(Winding(stator))))
-    }
-  }
-
-  span = choice_by_eye(expected)
-  output = comparison(core)
-  (above, report) = output.cut_text("\n\n")
-  lines = above.lines()
-  rows = lines[2..lines.size - 1].map(line => {
-    line.split_text("  ").filter(cell => not cell.is_blank()).map(cell => "{cell.trim()}")
-  })
-
-  expect (core, rows) == (core, expected)
-  expect (core, "{lines[lines.size - 1]}") == (core, "Chosen: span {span}")
-  expect report == layout(Winding(Stator { slots, poles, span, layers, turns }))
-}
-
-test "each row matches its span's report, and the choice follows the rules, up to 72 slots" {
-  set_time_limit(120s)
-  slots = each(1..=24) * 3
-  for poles in 2..=4 * slots by 2 {
-    for layers in 1..=2 {
-      core = Core { slots, poles, layers }
-      if conditions.core_refusal(core) is none { expect_true_comparison(core) }
-    }
-  }
-}
-
-// In a large core, neighboring spans often print the same harmonics, and may print the same factor.
-test "so do the rows and the choice for large cores with few poles" {
-  set_time_limit(120s)
-  expect_true_comparison(Core { slots: each(216, 360), poles: each(2, 4, 10), layers: each(1, 2) })
-}
-
-// Returns the table of spans and the choice, without the numbers of paths.
-fn figures_and_choice(core: Core) -> List<Text> {
-  paragraph(comparison(core), "Spans").map(line => "{line.cut('%').0}")
-}
-
-test "with turns of wire, the rows still match their reports, and only their paths change" {
-  set_time_limit(120s)
-  slots = each(1..=12) * 3
-  for poles in 2..=2 * slots by 2 {
-    for layers in 1..=2 {
-      core = Core { slots, poles, layers }
-      if conditions.core_refusal(core) is not none { continue }
-      for turns in 120..=124 {
-        expect_true_comparison(Core { ..core, turns })
-        expect figures_and_choice(Core { ..core, turns }) == figures_and_choice(core)
-      }
-    }
   }
 }

@@ -216,7 +216,7 @@ test "keeps a phase's coils side by side where the harmonics are the same" with 
   expect_report("--slots 18 --poles 2 --span 9 --layers 1", "usual_layout.txt")
 }
 
-test "rates and lays out a chosen span with the lower harmonics too" with scenarios {
+test "rates and lays out a chosen span by the layout with the lower harmonics" with scenarios {
   expect_report("--slots 54 --poles 16 --layers 1", "chosen_span_in_odd_slots.txt")
 }
 
@@ -224,7 +224,7 @@ test "goes on to longer spans until one has a factor of 0.850" with scenarios {
   expect_report("--slots 12 --poles 22 --layers 2", "longer_spans.txt")
 }
 
-test "still leaves out those longer spans that would be refused" with scenarios {
+test "leaves out the longer spans that would be refused" with scenarios {
   expect_report("--slots 30 --poles 16 --layers 1", "longer_spans_in_one_layer.txt")
 }
 

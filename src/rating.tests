@@ -66,7 +66,12 @@ test "both figures are as defined, for every request of up to 48 slots" {
   for stator in windable(each(1..=16) * 3) { expect_as_defined(stator) }
 }
 
-test "so are those of a core of any size" (size: u16, pairs: u8, reach: u16, layers: LayerCount) {
+test "both figures are as defined, for a core of any size" (
+  size: u16,
+  pairs: u8,
+  reach: u16,
+  layers: LayerCount,
+) {
   slots = 3 * (666 - Int(size) % 666)
   stator = Stator { slots, poles: 2 * (Int(pairs) + 1), span: 1 + Int(reach) % (slots - 1), layers }
   if conditions.refusal(stator) is none { expect_as_defined(stator) }
@@ -100,7 +105,11 @@ test "a coil in every odd slot never has the same factor with lower harmonics, u
   }
 }
 
-test "nor does it in a core of any size" (size: u16, pairs: u8, reach: u16) {
+test "a coil in every odd slot never has the same factor with lower harmonics, in any core" (
+  size: u16,
+  pairs: u8,
+  reach: u16,
+) {
   slots = 6 * (333 - Int(size) % 333)
   span = 1 + 2 * (Int(reach) % (slots / 2))
   stator = Stator { slots, poles: 2 * (Int(pairs) + 1), span, layers: 1 }

@@ -250,12 +250,13 @@ fn expect_report_keeps_rules(stator: Stator) {
   expect_no_path_unmentioned(stator, report)
 }
 
-test "what's printed keeps the rules, for every request of up to 48 slots" {
+test "a report keeps the rules, for every request of up to 48 slots" {
   set_time_limit(120s)
   for stator in windable(each(1..=16) * 3) { expect_report_keeps_rules(stator) }
 }
 
-test "so does the report for a large motor, with a span from two thirds of full pitch to one slot over" {
+// The spans are from two thirds of full pitch to one slot over.
+test "a report keeps the rules, for large motors with the usual spans" {
   set_time_limit(120s)
   for stator in windable(each(54, 60, 72, 84, 90, 96, 108, 120, 144, 168, 180, 216)) {
     Stator { slots, poles, span, .. } = stator
@@ -266,14 +267,14 @@ test "so does the report for a large motor, with a span from two thirds of full 
 }
 
 // The coils lie as they do for fewer poles, but the summary's counts are new.
-test "so does the report for more than two poles a slot" {
+test "a report keeps the rules, for more than two poles a slot" {
   laps = each(1, 7)
   for stator in windable(each(1..=6) * 3) {
     expect_report_keeps_rules(Stator { ..stator, poles: stator.poles + 2 * laps * stator.slots })
   }
 }
 
-test "so does the report for any pole count" (
+test "a report keeps the rules, for any pole count" (
   size: u8,
   poles: PoleCount,
   reach: u8,
@@ -284,11 +285,11 @@ test "so does the report for any pole count" (
   if conditions.refusal(stator) is none { expect_report_keeps_rules(stator) }
 }
 
-test "so does the report where span x pole pairs doesn't fit in 64 bits" {
+test "a report keeps the rules, where span x pole pairs doesn't fit in 64 bits" {
   expect_report_keeps_rules(Stator { slots: 9, poles: Int.max_value() - 3, span: 8, layers: 2 })
 }
 
-test "so does the report with turns of wire, for every remainder up to 18 slots" {
+test "a report with turns of wire keeps the rules, for every remainder up to 18 slots" {
   set_time_limit(120s)
   for stator in windable(each(1..=6) * 3) {
     coil_count = stator.slots * stator.layers / 6
@@ -298,7 +299,7 @@ test "so does the report with turns of wire, for every remainder up to 18 slots"
   }
 }
 
-test "so does it for a large motor, whether its turns divide evenly, partly or not at all" {
+test "a large motor's report keeps the rules, whether its turns divide evenly, partly or not at all" {
   (slots, poles, span) = each((36, 4, 7), (72, 12, 5), (96, 8, 11), (144, 40, 3))
   turns = each(288, 290, 291, 292, 294, 295)
   expect_report_keeps_rules(Stator { slots, poles, span, layers: each(1, 2), turns })
@@ -334,7 +335,7 @@ test "every number of paths that any allowed core can have is printed" {
   expect_every_path_count(stator, printed_groups(layout(Winding(stator))))
 }
 
-test "so is each one for a core of any size, with any span and pole count" (
+test "every number of paths is printed, for a core of any size, span and pole count" (
   size: u16,
   pairs: u16,
   reach: u16,

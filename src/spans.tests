@@ -25,7 +25,11 @@ test "every table has a factor of at least 0.850, up to 144 slots" {
   for poles in 2..=2 * slots by 2 { expect_a_good_row(Core { slots, poles, layers }) }
 }
 
-test "so does the table for a core of any size" (size: u16, poles: PoleCount, layers: LayerCount) {
+test "every table has a factor of at least 0.850, for a core of any size" (
+  size: u16,
+  poles: PoleCount,
+  layers: LayerCount,
+) {
   set_time_limit(120s)
   expect_a_good_row(Core { slots: 3 * (1 + Int(size) % 666), poles, layers })
 }

@@ -63,7 +63,12 @@ test "each request that isn't refused gets three equal voltages, a third of a tu
   for stator in windable(each(1..=32) * 3) { expect_balanced(stator) }
 }
 
-test "so do larger cores" (size: u8, pairs: u8, reach: u16, layers: LayerCount) {
+test "a large core gets three equal voltages, a third of a turn apart" (
+  size: u8,
+  pairs: u8,
+  reach: u16,
+  layers: LayerCount,
+) {
   slots = 6 * (Int(size) + 1)
   stator = Stator { slots, poles: 2 * (Int(pairs) + 1), span: 1 + Int(reach) % (slots - 1), layers }
   if conditions.refusal(stator) is none { expect_balanced(stator) }

@@ -23,7 +23,7 @@ test "the shares match dealing the turns by hand, for every remainder up to 48 c
   }
 }
 
-test "so do those for the most coils, with the fewest turns and the most" {
+test "the shares match dealing the turns by hand, for the most coils with few turns or many" {
   turns = each(666, 667, 1_000_000)
   expect share(turns, 666) == dealt_by_hand(turns, 666)
 }

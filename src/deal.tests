@@ -1,35 +1,23 @@
 import math { tau }
-import ./phasors { Phasor, coil_voltage }
 import ./samples { windable }
 import ./stator { Stator }
 import ./winding { Winding }
+import ./wiring { coil_voltages, phase_voltage, signed_starts }
 
-// Writes each coil as its starting slot, counted from 1, with a minus sign if it's reversed.
-fn signed_starts(slots: Int, poles: Int, span: Int, layers: Int) -> List<Int> {
-  first_phase(Pattern(Stator { slots, poles, span, layers }))
-    .map(coil => if coil.direction is :forward { coil.start + 1 } else { -(coil.start + 1) })
+fn phase_a(slots: Int, poles: Int, span: Int, layers: Int) -> List<Int> {
+  signed_starts(first_phase(Pattern(Stator { slots, poles, span, layers })))
 }
 
-expect signed_starts(36, 4, 7, 2) == [1, 2, 3, -10, -11, -12, 19, 20, 21, -28, -29, -30]
-expect signed_starts(36, 4, 9, 1) == [1, 2, 3, 19, 20, 21]
-expect signed_starts(24, 4, 5, 1) == [1, -7, 13, -19]
-expect signed_starts(12, 10, 1, 2) == [1, -2, -7, 8]
-expect signed_starts(9, 8, 1, 2) == [1, -2, 3]
-expect signed_starts(3, 2, 1, 2) == [1]
-
-fn voltages(stator: Stator) -> List<Phasor> {
-  Winding(stator).coils(:a).map(coil => match coil.direction {
-    :forward => coil_voltage(stator, coil.start, coil.start + stator.span)
-    :reverse => coil_voltage(stator, coil.start + stator.span, coil.start)
-  })
-}
+expect phase_a(36, 4, 7, 2) == [1, 2, 3, -10, -11, -12, 19, 20, 21, -28, -29, -30]
+expect phase_a(36, 4, 9, 1) == [1, 2, 3, 19, 20, 21]
+expect phase_a(24, 4, 5, 1) == [1, -7, 13, -19]
+expect phase_a(12, 10, 1, 2) == [1, -2, -7, 8]
+expect phase_a(9, 8, 1, 2) == [1, -2, 3]
+expect phase_a(3, 2, 1, 2) == [1]
 
 // The phase's voltage, as a share of what it would be if all of its coil sides were in step.
-fn winding_factor(stator: Stator) -> F64 {
-  coils = voltages(stator)
-  var total = Phasor {}
-  for voltage in coils { total = total.plus(voltage) }
-  total.length() / F64(2 * coils.size)
+fn winding_factor(winding: Winding) -> F64 {
+  phase_voltage(winding, :a).length() / F64(2 * winding.coils(:a).size)
 }
 
 table Textbook | slots: Int | poles: Int | span: Int | layers: Int | factor: Str {
@@ -49,12 +37,12 @@ table Textbook | slots: Int | poles: Int | span: Int | layers: Int | factor: Str
 test "well-known windings have their usual winding factors" {
   row = each(Textbook.all)
   stator = Stator { slots: row.slots, poles: row.poles, span: row.span, layers: row.layers }
-  expect winding_factor(stator).to_fixed(3) == row.factor
+  expect winding_factor(Winding(stator)).to_fixed(3) == row.factor
 }
 
 test "a phase has a third of the coils, and none of them works against the first" {
   for stator in windable(each(1..=16) * 3) {
-    coils = voltages(stator)
+    coils = coil_voltages(Winding(stator), :a)
     expect 6 * coils.size == stator.slots * stator.layers
     expect not coils[0].is_zero()
 
@@ -90,7 +78,8 @@ test "no other way to wind one layer has a higher voltage" {
   set_time_limit(120s)
   slots = each(1..=8) * 6
   for stator in windable(slots).filter(stator => stator.layers == 1) {
-    ours = winding_factor(stator) * F64(slots) / voltages(stator)[0].length()
+    winding = Winding(stator)
+    ours = winding_factor(winding) * F64(slots) / coil_voltages(winding, :a)[0].length()
     for axis in 0..2 * slots {
       expect best_single_layer_total(stator, F64(axis) / F64(12 * slots)) < ours + 1e-9
     }

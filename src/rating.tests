@@ -2,6 +2,7 @@ import ./conditions
 import ./figures { WiredCoil, factor_in_thousandths, harmonics_in_hundredths }
 import ./samples { windable }
 import ./stator { LayerCount, Stator }
+import ./wiring { wired_coils }
 
 fn rated(slots: Int, poles: Int, span: Int, layers: Int) -> (Int, Int?) {
   rating = rate(Winding(Stator { slots, poles, span, layers }))
@@ -49,11 +50,7 @@ test "a figure that's nearly halfway rounds to the nearer side" {
 
 fn expect_as_defined(stator: Stator) {
   winding = Winding(stator)
-  coils = Phase.all.flat_map(phase => winding.coils(phase).map(coil => match coil.direction {
-    :forward => WiredCoil { phase: Int(phase), slot_in: coil.start, slot_out: coil.end(stator) }
-    :reverse => WiredCoil { phase: Int(phase), slot_in: coil.end(stator), slot_out: coil.start }
-  }))
-
+  coils = Phase.all.flat_map(phase => wired_coils(winding, phase))
   (factor, harmonics) = rated(stator.slots, stator.poles, stator.span, stator.layers)
   expect (stator, harmonics) == (stator, harmonics_in_hundredths(stator, coils))
   for phase in 0..3 {

@@ -1,17 +1,12 @@
-import ./phasors { Phasor, coil_voltage }
 import ./samples { windable }
 import ./stator { LayerCount }
-
-fn Winding.signed_starts(self, phase: Phase) -> List<Int> {
-  @coils(phase)
-    .map(coil => if coil.direction is :forward { coil.start + 1 } else { -(coil.start + 1) })
-}
+import ./wiring { phase_voltage, signed_starts }
 
 test "lays out the usual winding for 12 slots and 10 poles" {
   winding = Winding(Stator { slots: 12, poles: 10, span: 1, layers: 2 })
-  expect winding.signed_starts(:a) == [1, -2, -7, 8]
-  expect winding.signed_starts(:b) == [9, -10, -3, 4]
-  expect winding.signed_starts(:c) == [5, -6, -11, 12]
+  expect signed_starts(winding.coils(:a)) == [1, -2, -7, 8]
+  expect signed_starts(winding.coils(:b)) == [9, -10, -3, 4]
+  expect signed_starts(winding.coils(:c)) == [5, -6, -11, 12]
 }
 
 // The figures are those of the usual layout, and then of a coil in every odd slot.
@@ -40,22 +35,12 @@ test "the check of the slots rejects a missing coil, a spare one and a misplaced
     == is_filled
 }
 
-fn Winding.voltage(self, phase: Phase) -> Phasor {
-  var total = Phasor {}
-  for coil in @coils(phase) {
-    voltage = coil_voltage(@stator, coil.start, coil.start + @stator.span)
-    total = if coil.direction is :forward { total.plus(voltage) } else { total.minus(voltage) }
-  }
-
-  total
-}
-
 fn expect_balanced(stator: Stator) {
   winding = Winding(stator)
-  a = winding.voltage(:a)
+  a = phase_voltage(winding, :a)
   expect not a.is_zero()
-  expect winding.voltage(:b).minus(a.turned(1.0 / 3.0)).is_zero()
-  expect winding.voltage(:c).minus(a.turned(2.0 / 3.0)).is_zero()
+  expect phase_voltage(winding, :b).minus(a.turned(1.0 / 3.0)).is_zero()
+  expect phase_voltage(winding, :c).minus(a.turned(2.0 / 3.0)).is_zero()
 }
 
 test "each request that isn't refused gets three equal voltages, a third of a turn apart" {

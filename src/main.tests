@@ -1,6 +1,7 @@
 // These tests try the command line, by running the real main on a simulated machine. Those that
 // compare a whole answer with a known one are in examples.tests.
 import server/scenarios { CommandResult, run_command, start_command }
+import ./samples { Draw }
 import ./stator { Stator }
 
 pub fn with_tool(scene: fn()) { scenarios.run(main, autostart: false, scene) }
@@ -150,11 +151,10 @@ test "any four numbers get a winding, a refusal or a one-line mistake" (
 test "any pole count is answered, on a core that's near the slot limit on either side" (
   offset: i8,
   poles: PoleCount,
-  reach: u16,
-  layers: LayerCount,
+  draw: Draw,
 ) with scenarios {
   slots = 1998 + 3 * Int(offset)
-  expect_answered(slots, poles, 1 + Int(reach) % (slots - 1), layers)
+  expect_answered(slots, poles, draw.span(slots), draw.layers)
 }
 
 test "with no span, any three numbers get a choice, a refusal or a one-line mistake" (

@@ -1,7 +1,7 @@
 import ./conditions
 import ./figures { WiredCoil, factor_in_thousandths, harmonics_in_hundredths }
-import ./samples { windable }
-import ./stator { LayerCount, Stator }
+import ./samples { Draw, windable }
+import ./stator { Stator }
 import ./wiring { wired_coils }
 
 fn rated(slots: Int, poles: Int, span: Int, layers: Int) -> (Int, Int?) {
@@ -63,15 +63,9 @@ test "both figures are as defined, for every request of up to 48 slots" {
   for stator in windable(each(1..=16) * 3) { expect_as_defined(stator) }
 }
 
-test "both figures are as defined, for a core of any size" (
-  size: u16,
-  pairs: u8,
-  reach: u16,
-  layers: LayerCount,
-) {
-  slots = 3 * (666 - Int(size) % 666)
-  stator = Stator { slots, poles: 2 * (Int(pairs) + 1), span: 1 + Int(reach) % (slots - 1), layers }
-  if conditions.refusal(stator) is none { expect_as_defined(stator) }
+test "both figures are as defined, for a core of any size" (draw: Draw) {
+  stator = draw.windable(draw.many_slots(), draw.few_poles()) else return
+  expect_as_defined(stator)
 }
 
 // Starts a coil in every other slot, and gives each to the phase whose sixth of a turn it lies in.
@@ -103,12 +97,9 @@ test "a coil in every odd slot never has the same factor with lower harmonics, u
 }
 
 test "a coil in every odd slot never has the same factor with lower harmonics, in any core" (
-  size: u16,
-  pairs: u8,
-  reach: u16,
+  draw: Draw,
 ) {
-  slots = 6 * (333 - Int(size) % 333)
-  span = 1 + 2 * (Int(reach) % (slots / 2))
-  stator = Stator { slots, poles: 2 * (Int(pairs) + 1), span, layers: 1 }
+  slots = draw.many_slots(step: 6)
+  stator = Stator { slots, poles: draw.few_poles(), span: draw.odd_span(slots), layers: 1 }
   if conditions.refusal(stator) is none { expect_no_needless_harmonics(stator) }
 }

@@ -6,8 +6,8 @@ import ./phasors { Phasor, coil_voltage }
 import ./printed {
   PrintedCoil, group_coils, number, offered_paths, paragraph, printed_coils, printed_groups,
 }
-import ./samples { windable }
-import ./stator { LayerCount, PoleCount, TurnCount }
+import ./samples { Draw, windable }
+import ./stator { PoleCount, TurnCount }
 
 // A coil's voltage and links grow with its turns. With none printed, all coils count alike.
 fn PrintedCoil.weight(self) -> Int { @turns else 1 }
@@ -274,15 +274,9 @@ test "a report keeps the rules, for more than two poles a slot" {
   }
 }
 
-test "a report keeps the rules, for any pole count" (
-  size: u8,
-  poles: PoleCount,
-  reach: u8,
-  layers: LayerCount,
-) {
-  slots = 3 * (1 + Int(size) % 24)
-  stator = Stator { slots, poles, span: 1 + Int(reach) % (slots - 1), layers }
-  if conditions.refusal(stator) is none { expect_report_keeps_rules(stator) }
+test "a report keeps the rules, for any pole count" (draw: Draw, poles: PoleCount) {
+  stator = draw.windable(draw.slots_up_to(72), poles) else return
+  expect_report_keeps_rules(stator)
 }
 
 test "a report keeps the rules, where span x pole pairs doesn't fit in 64 bits" {
@@ -306,24 +300,18 @@ test "a large motor's report keeps the rules, whether its turns divide evenly, p
 }
 
 test "a core of any size has its turns shared, and only the paths that they allow" (
-  size: u16,
-  pairs: u16,
-  reach: u16,
-  layers: LayerCount,
+  draw: Draw,
   turns: TurnCount,
 ) {
   // The core has no more coils in a phase than there are turns.
-  slots = 3 * (1 + Int(size) % min(666, 2 * turns / layers))
-  span = 1 + Int(reach) % (slots - 1)
-  stator = Stator { slots, poles: 2 * (Int(pairs) + 1), span, layers, turns }
-  if conditions.refusal(stator) is none {
-    report = layout(Winding(stator))
-    coils = printed_coils(report)
-    expect_turns_shared(stator, coils)
-    expect_true_summary(stator, coils, report)
-    expect_every_path_count(stator, printed_groups(report))
-    expect_no_path_unmentioned(stator, report)
-  }
+  slots = draw.slots_up_to(min(1998, 6 * turns / draw.layers))
+  stator = draw.windable(slots, draw.poles(), turns) else return
+  report = layout(Winding(stator))
+  coils = printed_coils(report)
+  expect_turns_shared(stator, coils)
+  expect_true_summary(stator, coils, report)
+  expect_every_path_count(stator, printed_groups(report))
+  expect_no_path_unmentioned(stator, report)
 }
 
 // A phase has at most 666 coils, or 333 in one layer. In these cores, each can be a path by itself.
@@ -335,15 +323,7 @@ test "every number of paths that any allowed core can have is printed" {
   expect_every_path_count(stator, printed_groups(layout(Winding(stator))))
 }
 
-test "every number of paths is printed, for a core of any size, span and pole count" (
-  size: u16,
-  pairs: u16,
-  reach: u16,
-  layers: LayerCount,
-) {
-  slots = 3 * (666 - Int(size) % 666)
-  stator = Stator { slots, poles: 2 * (Int(pairs) + 1), span: 1 + Int(reach) % (slots - 1), layers }
-  if conditions.refusal(stator) is none {
-    expect_every_path_count(stator, printed_groups(layout(Winding(stator))))
-  }
+test "every number of paths is printed, for a core of any size, span and pole count" (draw: Draw) {
+  stator = draw.windable(draw.many_slots(), draw.poles()) else return
+  expect_every_path_count(stator, printed_groups(layout(Winding(stator))))
 }

@@ -1,5 +1,6 @@
 import ./rating { Harmonics }
-import ./stator { LayerCount, PoleCount }
+import ./samples { Draw }
+import ./stator { PoleCount }
 
 fn compared(slots: Int, poles: Int, layers: Int) -> List<Int> {
   compare(Core { slots, poles, layers }).map(row => row.span)
@@ -26,12 +27,11 @@ test "every table has a factor of at least 0.850, up to 144 slots" {
 }
 
 test "every table has a factor of at least 0.850, for a core of any size" (
-  size: u16,
+  draw: Draw,
   poles: PoleCount,
-  layers: LayerCount,
 ) {
   set_time_limit(120s)
-  expect_a_good_row(Core { slots: 3 * (1 + Int(size) % 666), poles, layers })
+  expect_a_good_row(Core { slots: draw.slots_up_to(1998), poles, layers: draw.layers })
 }
 
 // Each row is a factor and its harmonics, for the spans from 1 up.

@@ -1,5 +1,4 @@
-import ./samples { windable }
-import ./stator { LayerCount }
+import ./samples { Draw, windable }
 import ./wiring { phase_voltage, signed_starts }
 
 test "lays out the usual winding for 12 slots and 10 poles" {
@@ -48,15 +47,9 @@ test "each request that isn't refused gets three equal voltages, a third of a tu
   for stator in windable(each(1..=32) * 3) { expect_balanced(stator) }
 }
 
-test "a large core gets three equal voltages, a third of a turn apart" (
-  size: u8,
-  pairs: u8,
-  reach: u16,
-  layers: LayerCount,
-) {
-  slots = 6 * (Int(size) + 1)
-  stator = Stator { slots, poles: 2 * (Int(pairs) + 1), span: 1 + Int(reach) % (slots - 1), layers }
-  if conditions.refusal(stator) is none { expect_balanced(stator) }
+test "a large core gets three equal voltages, a third of a turn apart" (draw: Draw) {
+  stator = draw.windable(draw.slots_up_to(1998, step: 6), draw.few_poles()) else return
+  expect_balanced(stator)
 }
 
 test "a winding has turns in its coils only if they were asked for" {

@@ -1,10 +1,10 @@
 // The divisibility conditions that decide whether a balanced winding exists.
 part proofs/conditions
 
-import ./balance { fill_core, is_balanced, sides_differ, sides_in, starts_in }
+import ./balance { fill_core, is_balanced, sides_differ, starts_in }
 import ./coil { Coil, exact_voltage_angle }
-import ./divisors { divides }
-import ./stator { Core, Stator }
+import ./divisors
+import ./request { Core, SpannedCore }
 
 // No change of span can mend these.
 pub type CoreRefusal =
@@ -26,16 +26,18 @@ spec fn has_third_turn(core: Core) -> Bool {
   core.slots % (3 * core.slots.gcd(core.poles / 2)) == 0
 }
 
-spec fn slots_pair_off(stator: Stator) -> Bool {
-  stator.slots % (2 * stator.slots.gcd(stator.span)) == 0
+spec fn slots_pair_off(spanned: SpannedCore) -> Bool {
+  spanned.core.slots % (2 * spanned.core.slots.gcd(spanned.span)) == 0
 }
 
-spec fn has_voltage(stator: Stator) -> Bool { stator.span * (stator.poles / 2) % stator.slots != 0 }
+spec fn has_voltage(spanned: SpannedCore) -> Bool {
+  spanned.span * (spanned.core.poles / 2) % spanned.core.slots != 0
+}
 
-pub spec fn are_met(stator: Stator) -> Bool {
-  has_third_turn(stator.core())
-    and has_voltage(stator)
-    and (stator.layers == 2 or slots_pair_off(stator))
+pub spec fn are_met(spanned: SpannedCore) -> Bool {
+  has_third_turn(spanned.core)
+    and has_voltage(spanned)
+    and (spanned.core.layers == 2 or slots_pair_off(spanned))
 }
 
 // Returns the first condition that fails whatever the span.
@@ -55,40 +57,38 @@ pub fn core_refusal(core: Core) -> CoreRefusal? {
 }
 
 // Returns the first condition that fails. Those that no change of span can mend come first.
-pub fn refusal(stator: Stator) -> Refusal? {
+pub fn refusal(spanned: SpannedCore) -> Refusal? {
   // The condition that's named really fails, and a request that meets them all isn't refused.
   claim match result {
-    some(:any_span(:no_third_turn)) => not has_third_turn(stator.core())
-    some(:any_span(:odd_slots)) => stator.layers == 1 and stator.slots % 2 != 0
-    some(:unpaired_slots) => stator.layers == 1 and not slots_pair_off(stator)
-    some(:no_voltage) => not has_voltage(stator)
-    none => are_met(stator)
+    some(:any_span(:no_third_turn)) => not has_third_turn(spanned.core)
+    some(:any_span(:odd_slots)) => spanned.core.layers == 1 and spanned.core.slots % 2 != 0
+    some(:unpaired_slots) => spanned.core.layers == 1 and not slots_pair_off(spanned)
+    some(:no_voltage) => not has_voltage(spanned)
+    none => are_met(spanned)
   }
 
   // The conditions before it hold, so its advice about the layers or the span isn't futile.
-  claim if not has_third_turn(stator.core()) { result == :any_span(:no_third_turn) }
-  claim if result == :unpaired_slots { stator.slots % 2 == 0 }
-  claim if result == :no_voltage { stator.layers == 2 or slots_pair_off(stator) }
+  claim if not has_third_turn(spanned.core) { result == :any_span(:no_third_turn) }
+  claim if result == :unpaired_slots { spanned.core.slots % 2 == 0 }
+  claim if result == :no_voltage { spanned.core.layers == 2 or slots_pair_off(spanned) }
 
   claim never panics
 
-  if core_refusal(stator.core()) is some(reason) { return :any_span(reason) }
-  if stator.layers == 1 and stator.slots % (2 * stator.slots.gcd(stator.span)) != 0 {
-    return :unpaired_slots
-  }
-
-  if stator.angle(stator.span) == 0 { return :no_voltage }
+  SpannedCore { core, span } = spanned
+  if core_refusal(core) is some(reason) { return :any_span(reason) }
+  if core.layers == 1 and core.slots % (2 * core.slots.gcd(span)) != 0 { return :unpaired_slots }
+  if core.angle(span) == 0 { return :no_voltage }
   none
 }
 
 // A core is only turned away if no balanced winding exists, with the span that was given or, if
 // it was left out, with any span at all.
-pub proof fn windable_cores_are_accepted(stator: Stator, a: [Coil], b: [Coil], c: [Coil]) {
-  require is_balanced(stator, a, b, c)
-  claim refusal(stator) is none
-  claim core_refusal(stator.core()) is none
+pub proof fn windable_cores_are_accepted(spanned: SpannedCore, a: [Coil], b: [Coil], c: [Coil]) {
+  require is_balanced(spanned, a, b, c)
+  claim refusal(spanned) is none
+  claim core_refusal(spanned.core) is none
 
-  third_turn_is_needed(stator, b[0], a[0])
-  if stator.layers == 1 { pairing_is_needed(stator, a + b + c) }
-  prove every coil in a { sides_differ(stator, coil) == has_voltage(stator) }
+  third_turn_is_needed(spanned.core, b[0], a[0])
+  if spanned.core.layers == 1 { pairing_is_needed(spanned, a + b + c) }
+  prove every coil in a { sides_differ(spanned, coil) == has_voltage(spanned) }
 }

@@ -1,13 +1,13 @@
 import ./exact_voltages { can_be_third_apart }
 import ./phasors { Phasor, coil_voltage }
 
-expect refusal(Stator { slots: 36, poles: 4, span: 7, layers: 2 }) is none
-expect refusal(Stator { slots: 12, poles: 10, span: 1, layers: 1 }) is none
-expect refusal(Stator { slots: 32, poles: 4, span: 7, layers: 2 }) == :any_span(:no_third_turn)
-expect refusal(Stator { slots: 24, poles: 6, span: 4, layers: 2 }) == :any_span(:no_third_turn)
-expect refusal(Stator { slots: 9, poles: 8, span: 1, layers: 1 }) == :any_span(:odd_slots)
-expect refusal(Stator { slots: 36, poles: 4, span: 8, layers: 1 }) == :unpaired_slots
-expect refusal(Stator { slots: 36, poles: 4, span: 18, layers: 2 }) == :no_voltage
+expect refusal(Core { slots: 36, poles: 4, layers: 2 }.with_span(7)) is none
+expect refusal(Core { slots: 12, poles: 10, layers: 1 }.with_span(1)) is none
+expect refusal(Core { slots: 32, poles: 4, layers: 2 }.with_span(7)) == :any_span(:no_third_turn)
+expect refusal(Core { slots: 24, poles: 6, layers: 2 }.with_span(4)) == :any_span(:no_third_turn)
+expect refusal(Core { slots: 9, poles: 8, layers: 1 }.with_span(1)) == :any_span(:odd_slots)
+expect refusal(Core { slots: 36, poles: 4, layers: 1 }.with_span(8)) == :unpaired_slots
+expect refusal(Core { slots: 36, poles: 4, layers: 2 }.with_span(18)) == :no_voltage
 
 expect core_refusal(Core { slots: 1, poles: 2, layers: 1 }) == :no_third_turn
 expect core_refusal(Core { slots: 9, poles: 4, layers: 1 }) == :odd_slots
@@ -25,13 +25,13 @@ test "up to 72 slots, a core is refused exactly when each of its spans is" {
 }
 
 // Returns every set of slots at which coils can start so that all of the slots are filled.
-fn fillings(stator: Stator) -> List<List<Int>> {
-  all_slots = List.filled_by(stator.slots, slot => Int(slot))
+fn fillings(spanned: SpannedCore) -> List<List<Int>> {
+  all_slots = List.filled_by(spanned.core.slots, slot => Int(slot))
   var found = List<List<Int>>()
-  for chosen in 0..(1 << stator.slots) {
+  for chosen in 0..(1 << spanned.core.slots) {
     starts = all_slots.filter(slot => ((chosen >> slot) & 1) == 1)
-    sides = starts + starts.map(start => (start + stator.span) % stator.slots)
-    if all_slots.all(slot => sides.count(side => side == slot) == stator.layers) {
+    sides = starts + starts.map(start => (start + spanned.span) % spanned.core.slots)
+    if all_slots.all(slot => sides.count(side => side == slot) == spanned.core.layers) {
       found.push(starts)
     }
   }
@@ -43,10 +43,10 @@ fn fillings(stator: Stator) -> List<List<Int>> {
 data Circuit { coils: Int = 0, size: Int = 0, voltage: Phasor = Phasor {} }
 
 // Returns every way to connect a third of the coils in series, each in either direction.
-fn possible_phases(stator: Stator, starts: [Int]) -> List<Circuit> {
+fn possible_phases(spanned: SpannedCore, starts: [Int]) -> List<Circuit> {
   var circuits: List<Circuit> = [Circuit {}]
   for start in starts {
-    coil = coil_voltage(stator, start, start + stator.span)
+    coil = coil_voltage(spanned.core, start, start + spanned.span)
     for circuit in circuits.filter(circuit => 3 * circuit.size < starts.size) {
       for voltage in [circuit.voltage.plus(coil), circuit.voltage.minus(coil)] {
         circuits.push(Circuit {
@@ -65,8 +65,8 @@ fn rounded(voltage: Phasor) -> (Int?, Int?) {
   ((voltage.x * 1e6).round().to_int(), (voltage.y * 1e6).round().to_int())
 }
 
-fn can_be_balanced(stator: Stator, starts: [Int]) -> Bool {
-  phases = possible_phases(stator, starts)
+fn can_be_balanced(spanned: SpannedCore, starts: [Int]) -> Bool {
+  phases = possible_phases(spanned, starts)
   by_voltage = phases.group_by(phase => rounded(phase.voltage))
   for a in phases {
     choices_for_b = by_voltage.get(rounded(a.voltage.turned(1.0 / 3.0))) else continue
@@ -86,11 +86,11 @@ test "a small core is refused exactly when a search of every winding finds no ba
   slots = each(2..=12)
   for span in 1..slots {
     for layers in 1..=2 {
-      filled = fillings(Stator { slots, poles: 2, span, layers })
+      filled = fillings(Core { slots, poles: 2, layers }.with_span(span))
       for poles in 2..=2 * slots by 2 {
-        stator = Stator { slots, poles, span, layers }
-        exists = filled.any(starts => can_be_balanced(stator, starts))
-        expect (stator, refusal(stator) is none) == (stator, exists)
+        spanned = Core { slots, poles, layers }.with_span(span)
+        exists = filled.any(starts => can_be_balanced(spanned, starts))
+        expect (spanned, refusal(spanned) is none) == (spanned, exists)
       }
     }
   }
@@ -116,7 +116,7 @@ fn can_fill_one_layer(slots: Int, span: Int) -> Bool {
 test "laying coils end to end fills one layer whenever a search can" {
   slots = each(2..=12)
   for span in 1..slots {
-    found = fillings(Stator { slots, poles: 2, span, layers: 1 })
+    found = fillings(Core { slots, poles: 2, layers: 1 }.with_span(span))
     expect can_fill_one_layer(slots, span) == not found.is_empty()
   }
 }
@@ -132,11 +132,11 @@ test "up to 144 slots, a core is refused exactly when no circuits at all could b
     has_thirds = by_angles.get_or_insert_by(angles, () => can_be_third_apart(slots, angles))
     for span in 1..slots {
       for layers in 1..=2 {
-        stator = Stator { slots, poles: 2 * pairs, span, layers }
+        spanned = Core { slots, poles: 2 * pairs, layers }.with_span(span)
         is_possible = has_thirds
           and (layers == 2 or can_fill[span])
-          and not coil_voltage(stator, 0, span).is_zero()
-        expect (stator, refusal(stator) is none) == (stator, is_possible)
+          and not coil_voltage(spanned.core, 0, span).is_zero()
+        expect (spanned, refusal(spanned) is none) == (spanned, is_possible)
       }
     }
   }

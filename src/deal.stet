@@ -5,17 +5,17 @@ import ./balance { are_on_core, repeat_after, start_after, starts_in }
 import ./coil { Coil, Direction, exact_voltage_angle, pull_together }
 import ./divisors { divides }
 import ./pattern { Pattern, only_sections_repeat, starts_repeat }
-import ./stator { Stator }
+import ./request { Core }
 
 spec fn is_in_first_belt(pattern: Pattern, coil: Coil) -> Bool {
   opaque
 
   claim if result {
-    exact_voltage_angle(pattern.stator, coil) < pattern.stator.slots
+    exact_voltage_angle(pattern.core(), coil) < pattern.core().slots
   }
 
   pattern.starts_coil(coil.start)
-    and exact_voltage_angle(pattern.stator, coil) < pattern.stator.slots
+    and exact_voltage_angle(pattern.core(), coil) < pattern.core().slots
 }
 
 // The coils in the first belt that start before slot `end`, in order.
@@ -35,7 +35,7 @@ spec fn belt_coils(pattern: Pattern, end: Size) -> [Coil] {
 // Returns the coils of one section whose voltage falls in the first belt, in either direction.
 fn first_belt(pattern: Pattern) -> List<Coil> {
   claim every coil in result {
-    exact_voltage_angle(pattern.stator, coil) < pattern.stator.slots
+    exact_voltage_angle(pattern.core(), coil) < pattern.core().slots
   }
 
   claim result == belt_coils(pattern, pattern.section_slots())
@@ -51,7 +51,7 @@ fn first_belt(pattern: Pattern) -> List<Coil> {
     if not pattern.starts_coil(start) { continue }
     for direction in Direction.all {
       coil = Coil { start, direction }
-      if coil.voltage_angle(pattern.stator) < pattern.stator.slots { coils.push(coil) }
+      if coil.voltage_angle(pattern.core()) < pattern.core().slots { coils.push(coil) }
     }
   }
 
@@ -78,47 +78,45 @@ fn lead_coil(coils: [Coil], section_slots: Size) -> Coil {
 
 // Returns the coil as it is once the slots are renumbered, and the phase's leads are swapped if
 // need be, so that `lead` is a forward coil in slot 0.
-fn relative_to(stator: Stator, coil: Coil, lead: Coil) -> Coil {
-  claim exact_voltage_angle(stator, result)
-    == (exact_voltage_angle(stator, coil) - exact_voltage_angle(stator, lead)).floor_mod(
-      6 * stator.slots
-    )
+fn relative_to(core: Core, coil: Coil, lead: Coil) -> Coil {
+  claim exact_voltage_angle(core, result)
+    == (exact_voltage_angle(core, coil) - exact_voltage_angle(core, lead)).floor_mod(6 * core.slots)
 
   Coil {
-    start: (coil.start - lead.start).floor_mod(stator.slots),
+    start: (coil.start - lead.start).floor_mod(core.slots),
     direction: if coil.direction == lead.direction { :forward } else { :reverse },
   }
 }
 
 // The coils are those in the first belt, all around the core, as they are relative to `lead`.
 pub spec fn is_first_phase(pattern: Pattern, lead: Coil, coils: [Coil]) -> Bool {
-  belt_coils(pattern, pattern.stator.slots).has(lead)
-    and is_permutation(coils, dealt(pattern, lead, pattern.stator.slots))
+  belt_coils(pattern, pattern.core().slots).has(lead)
+    and is_permutation(coils, dealt(pattern, lead, pattern.core().slots))
 }
 
 // Returns phase A's coils in order around the core. The first is a forward coil in slot 0.
 pub fn first_phase(pattern: Pattern) -> List<Coil> {
   claim result.has(Coil { start: 0, direction: :forward })
   claim every one in result {
-    every other in result { pull_together(pattern.stator, one, other) }
+    every other in result { pull_together(pattern.core(), one, other) }
   }
 
-  claim are_on_core(pattern.stator, result)
+  claim are_on_core(pattern.core(), result)
   claim any lead: Coil { is_first_phase(pattern, lead, result) }
   claim every distance in 1..=pattern.section_slots() {
-    repeat_after(pattern.stator, result, distance) == (distance == pattern.section_slots())
+    repeat_after(pattern.core(), result, distance) == (distance == pattern.section_slots())
   }
 
   claim never panics
 
-  stator = pattern.stator
+  core = pattern.core()
   section_slots = pattern.section_slots()
   belt = first_belt(pattern)
   lead = lead_coil(belt, section_slots)
 
   var coils = List<Coil>()
   for section in 0..pattern.section_count() {
-    invariant section * section_slots <= stator.slots
+    invariant section * section_slots <= core.slots
     invariant coils == dealt(pattern, lead, section * section_slots)
 
     spec before = coils
@@ -126,7 +124,7 @@ pub fn first_phase(pattern: Pattern) -> List<Coil> {
     for at, coil in belt {
       invariant coils == before + added[..at]
 
-      coils.push(relative_to(stator, coil.moved(stator, section * section_slots), lead))
+      coils.push(relative_to(core, coil.moved(core, section * section_slots), lead))
     }
   }
 

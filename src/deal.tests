@@ -1,11 +1,11 @@
 import math { tau }
+import ./request { Core, SpannedCore }
 import ./samples { windable }
-import ./stator { Stator }
 import ./winding { Winding }
 import ./wiring { coil_voltages, phase_voltage, signed_starts }
 
 fn phase_a(slots: Int, poles: Int, span: Int, layers: Int) -> List<Int> {
-  signed_starts(first_phase(Pattern(Stator { slots, poles, span, layers })))
+  signed_starts(first_phase(Pattern(Core { slots, poles, layers }.with_span(span))))
 }
 
 expect phase_a(36, 4, 7, 2) == [1, 2, 3, -10, -11, -12, 19, 20, 21, -28, -29, -30]
@@ -36,14 +36,14 @@ table Textbook | slots: Int | poles: Int | span: Int | layers: Int | factor: Str
 
 test "well-known windings have their usual winding factors" {
   row = each(Textbook.all)
-  stator = Stator { slots: row.slots, poles: row.poles, span: row.span, layers: row.layers }
-  expect winding_factor(Winding(stator)).to_fixed(3) == row.factor
+  spanned = Core { slots: row.slots, poles: row.poles, layers: row.layers }.with_span(row.span)
+  expect winding_factor(Winding(spanned)).to_fixed(3) == row.factor
 }
 
 test "a phase has a third of the coils, and none of them works against the first" {
-  for stator in windable(each(1..=16) * 3) {
-    coils = coil_voltages(Winding(stator), :a)
-    expect 6 * coils.size == stator.slots * stator.layers
+  for spanned in windable(each(1..=16) * 3) {
+    coils = coil_voltages(Winding(spanned), :a)
+    expect 6 * coils.size == spanned.core.slots * spanned.core.layers
     expect not coils[0].is_zero()
 
     // Two arrows of one length are less than 60 degrees apart if their difference is shorter.
@@ -53,19 +53,19 @@ test "a phase has a third of the coils, and none of them works against the first
 
 // Returns the most that a coil can add to a phase, if phase A's voltage is at `axis` turns, and the
 // coil may join any phase in either direction. The coil's own voltage counts as 1.
-fn best_share(stator: Stator, start: Int, axis: F64) -> F64 {
-  belts = 6.0 * (F64(start * stator.poles) / F64(2 * stator.slots) - axis)
+fn best_share(core: Core, start: Int, axis: F64) -> F64 {
+  belts = 6.0 * (F64(start * core.poles) / F64(2 * core.slots) - axis)
   (tau * (belts - belts.round()) / 6.0).cos()
 }
 
 // Stepping by the span divides the slots into rings, and each ring can be paired off in two ways.
-fn best_single_layer_total(stator: Stator, axis: F64) -> F64 {
-  rings = stator.slots.gcd(stator.span)
+fn best_single_layer_total(spanned: SpannedCore, axis: F64) -> F64 {
+  rings = spanned.core.slots.gcd(spanned.span)
   var total = 0.0
   for ring in 0..rings {
     var ways = [0.0, 0.0]
-    for step in 0..stator.slots / rings {
-      ways[step % 2] += best_share(stator, ring + step * stator.span, axis)
+    for step in 0..spanned.core.slots / rings {
+      ways[step % 2] += best_share(spanned.core, ring + step * spanned.span, axis)
     }
 
     total += max(ways[0], ways[1])
@@ -77,11 +77,11 @@ fn best_single_layer_total(stator: Stator, axis: F64) -> F64 {
 test "no other way to wind one layer has a higher voltage" {
   set_time_limit(120s)
   slots = each(1..=8) * 6
-  for stator in windable(slots).filter(stator => stator.layers == 1) {
-    winding = Winding(stator)
+  for spanned in windable(slots).filter(spanned => spanned.core.layers == 1) {
+    winding = Winding(spanned)
     ours = winding_factor(winding) * F64(slots) / coil_voltages(winding, :a)[0].length()
     for axis in 0..2 * slots {
-      expect best_single_layer_total(stator, F64(axis) / F64(12 * slots)) < ours + 1e-9
+      expect best_single_layer_total(spanned, F64(axis) / F64(12 * slots)) < ours + 1e-9
     }
   }
 }

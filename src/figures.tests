@@ -2,15 +2,15 @@
 // side by side and step by step, and uses none of the program's arithmetic.
 import math { tau }
 import ./phasors { Phasor, coil_voltage }
-import ./stator { Stator }
+import ./request { Core }
 
 // `phase` is 0 for A. Slots may be numbered from 0 or from 1.
 pub data WiredCoil { phase: Int, slot_in: Int, slot_out: Int }
 
-pub fn factor_in_thousandths(stator: Stator, coils: [WiredCoil], phase: Int) -> Int {
+pub fn factor_in_thousandths(core: Core, coils: [WiredCoil], phase: Int) -> Int {
   var total = Phasor {}, sides = 0
   for coil in coils.filter(coil => coil.phase == phase) {
-    total = total.plus(coil_voltage(stator, coil.slot_in, coil.slot_out))
+    total = total.plus(coil_voltage(core, coil.slot_in, coil.slot_out))
     sides += 2
   }
 
@@ -19,28 +19,28 @@ pub fn factor_in_thousandths(stator: Stator, coils: [WiredCoil], phase: Int) -> 
 }
 
 // Returns none if they would print as more than 999.99%.
-pub fn harmonics_in_hundredths(stator: Stator, coils: [WiredCoil]) -> Int? {
-  var currents = List.filled(stator.slots, 0)
+pub fn harmonics_in_hundredths(core: Core, coils: [WiredCoil]) -> Int? {
+  var currents = List.filled(core.slots, 0)
   for coil in coils {
     current = if coil.phase == 0 { 2 } else { -1 }
-    currents[coil.slot_in % stator.slots] += current
-    currents[coil.slot_out % stator.slots] -= current
+    currents[coil.slot_in % core.slots] += current
+    currents[coil.slot_out % core.slots] -= current
   }
 
   var totals = List<Int>()
   for current in currents { totals.push((totals.last() else 0) + current) }
-  mean = F64(totals.sum()) / F64(stator.slots)
+  mean = F64(totals.sum()) / F64(core.slots)
 
   // Over one step, a wave's integral is the difference between its ends, over its frequency.
   var mean_square = 0.0, integral = Phasor {}
   for slot, total in totals {
     height = F64(total) - mean
-    ends = coil_voltage(stator, slot + 1, slot)
-    mean_square += height * height / F64(stator.slots)
+    ends = coil_voltage(core, slot + 1, slot)
+    mean_square += height * height / F64(core.slots)
     integral = integral.plus(Phasor { x: height * ends.x, y: height * ends.y })
   }
 
-  amplitude = 2.0 * integral.length() / F64(stator.poles / 2) / tau
+  amplitude = 2.0 * integral.length() / F64(core.poles / 2) / tau
   hundredths = (10_000.0 * (mean_square / (amplitude * amplitude / 2.0) - 1.0)).round()
   if hundredths > 99_999.0 { return none }
   some(hundredths.to_int() else panic("not a number"))

@@ -6,7 +6,7 @@ import cli
 import io
 import ./conditions
 import ./report
-import ./stator { Core, LayerCount, PoleCount, SlotCount, Span, TurnCount }
+import ./request { Core, LayerCount, PoleCount, SlotCount, Span, TurnCount, has_enough_turns }
 import ./winding { Winding }
 
 // Lays out a balanced three-phase winding, or says why there is none. With no --span, it compares
@@ -18,8 +18,10 @@ data Options {
   layers: LayerCount,  // coil sides in each slot: 1 or 2
   turns: TurnCount?,   // turns of wire in all the coils of one phase: 1 to 1000000 (optional)
 }
+  // SpannedCore and Core have these conditions too, but breaking them there is a bug. They're
+  // checked here first, so that the technician gets a message.
   where if span is some(given) { given < slots }, "--span has to be less than --slots",
-    if turns is some(given) { 6 * given >= slots * layers },
+    has_enough_turns(slots, layers, turns),
     "--turns has to be at least slots x layers / 6, so that no coil is left empty"
 
 Options is cli.Cli
@@ -49,10 +51,10 @@ fn main() -> u8 {
     any cli.read<Options>(_, _, _, _, _) returned options {
       core = requested(options)
       if options.span is some(span) {
-        stator = core.with_span(span)
-        match conditions.refusal(stator) {
-          some(refusal) => exit_code == 1 and text == report.refused(stator, refusal)
-          none => exit_code == 0 and text == report.layout(Winding(stator))
+        spanned = core.with_span(span)
+        match conditions.refusal(spanned) {
+          some(refusal) => exit_code == 1 and text == report.refused(spanned, refusal)
+          none => exit_code == 0 and text == report.layout(Winding(spanned))
         }
       } else {
         match conditions.core_refusal(core) {
@@ -76,7 +78,7 @@ fn main() -> u8 {
 
   // Time and memory grow with the slot count, so no larger core than the shop's is ever laid out.
   // This follows from SlotCount, and stops that type from being widened unnoticed.
-  claim before Winding.new(stator) { stator.slots <= 2000 }
+  claim before Winding.new(spanned) { spanned.core.slots <= 2000 }
 
   claim never panics
 
@@ -93,10 +95,10 @@ fn main() -> u8 {
     return print(report.comparison(core), 0)
   }
 
-  stator = core.with_span(given)
-  if conditions.refusal(stator) is some(refusal) {
-    return print(report.refused(stator, refusal), 1)
+  spanned = core.with_span(given)
+  if conditions.refusal(spanned) is some(refusal) {
+    return print(report.refused(spanned, refusal), 1)
   }
 
-  print(report.layout(Winding(stator)), 0)
+  print(report.layout(Winding(spanned)), 0)
 }

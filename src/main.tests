@@ -1,8 +1,8 @@
 // These tests try the command line, by running the real main on a simulated machine. Those that
 // compare a whole answer with a known one are in examples.tests.
 import server/scenarios { CommandResult, run_command, start_command }
+import ./request { Core }
 import ./samples { Draw }
-import ./stator { Stator }
 
 pub fn with_tool(scene: fn()) { scenarios.run(main, autostart: false, scene) }
 
@@ -119,7 +119,7 @@ fn expect_answered(slots: Int, poles: Int, span: Int?, layers: Int) {
 
     is_refused = every tried in 1..slots {
       if span is none or span == tried {
-        conditions.refusal(Stator { slots, poles, span: tried, layers }) is not none
+        conditions.refusal(Core { slots, poles, layers }.with_span(tried)) is not none
       }
     }
 

@@ -2,7 +2,7 @@
 part proofs/parallel
 
 import ./coil { Coil, exact_voltage_angle }
-import ./stator { Stator, TurnCount }
+import ./request { Core, TurnCount }
 import ./winding { Phase, Winding }
 
 // A phase's coils are cut, in order, into `groups` runs of `coils_per_group`.
@@ -11,30 +11,28 @@ pub data Split { groups: Int, coils_per_group: Int } where groups >= 1
 // The groups use all the coils, and each is the first group moved around the core by an equal
 // share of it, with the same voltage in each coil. Equal voltages aren't enough: a group that
 // lay differently would have another inductance, and wouldn't take its share of the load.
-spec fn are_identical(stator: Stator, coils: [Coil], split: Split) -> Bool {
+spec fn are_identical(core: Core, coils: [Coil], split: Split) -> Bool {
   split.groups * split.coils_per_group == coils.size
-    and stator.slots % split.groups == 0
+    and core.slots % split.groups == 0
     and every at, coil in coils {
       twin = coils[at % split.coils_per_group]
-      distance = at / split.coils_per_group * (stator.slots / split.groups)
-      coil.start == (twin.start + distance) % stator.slots
-        and exact_voltage_angle(stator, coil) == exact_voltage_angle(stator, twin)
+      distance = at / split.coils_per_group * (core.slots / split.groups)
+      coil.start == (twin.start + distance) % core.slots
+        and exact_voltage_angle(core, coil) == exact_voltage_angle(core, twin)
     }
 }
 
-fn can_split(stator: Stator, coils: [Coil], split: Split) -> Bool {
-  claim result == are_identical(stator, coils, split)
+fn can_split(core: Core, coils: [Coil], split: Split) -> Bool {
+  claim result == are_identical(core, coils, split)
 
   if split.groups * split.coils_per_group != coils.size { return false }
-  if stator.slots % split.groups != 0 { return false }
+  if core.slots % split.groups != 0 { return false }
   for at, coil in coils {
     group = at / split.coils_per_group
     twin = coils[at % split.coils_per_group]
-    if coil.start != twin.moved(stator, group * (stator.slots / split.groups)).start {
-      return false
-    }
+    if coil.start != twin.moved(core, group * (core.slots / split.groups)).start { return false }
 
-    if coil.voltage_angle(stator) != twin.voltage_angle(stator) { return false }
+    if coil.voltage_angle(core) != twin.voltage_angle(core) { return false }
   }
 
   true
@@ -62,7 +60,7 @@ fn can_split_turns(winding: Winding, split: Split) -> Bool {
 }
 
 spec fn lie_alike(winding: Winding, split: Split) -> Bool {
-  every phase in Phase.all { are_identical(winding.stator, winding.coils(phase), split) }
+  every phase in Phase.all { are_identical(winding.core(), winding.coils(phase), split) }
 }
 
 spec fn is_safe(winding: Winding, split: Split) -> Bool {
@@ -84,7 +82,7 @@ fn splits_by_layout(winding: Winding) -> List<Split> {
   var found = List<Split>()
   for groups in 1..=coil_count {
     split = Split { groups, coils_per_group: coil_count / groups }
-    if Phase.all.all(phase => can_split(winding.stator, winding.coils(phase), split)) {
+    if Phase.all.all(phase => can_split(winding.core(), winding.coils(phase), split)) {
       found.push(split)
     }
   }
@@ -133,11 +131,11 @@ pub fn ruled_out(winding: Winding) -> List<Split> {
 // The turns rule a split out just if they can't be divided equally among its groups.
 pub proof fn equal_groups_divide_turns(winding: Winding, split: Split) {
   require split.groups * split.coils_per_group == winding.coils(:a).size
-  claim if winding.stator.turns is some(turns) {
+  claim if winding.core().turns is some(turns) {
     are_wound_alike(winding, split) == (turns % split.groups == 0)
   }
 
-  if winding.coil_turns is some(shares) and winding.stator.turns is some(turns) {
+  if winding.coil_turns is some(shares) and winding.core().turns is some(turns) {
     if are_wound_alike(winding, split) {
       repeats_add_up(shares, split.coils_per_group, split.groups)
     }

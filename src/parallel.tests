@@ -1,8 +1,8 @@
 import ./path_counts { possible_paths }
-import ./samples { windable }
+import ./samples { windable, with_turns }
 
 fn group_counts(slots: Int, poles: Int, span: Int, layers: Int) -> List<Int> {
-  splits(Winding(Stator { slots, poles, span, layers })).map(split => split.groups)
+  splits(Winding(Core { slots, poles, layers }.with_span(span))).map(split => split.groups)
 }
 
 expect group_counts(36, 4, 7, 2) == [1, 2, 4]
@@ -18,34 +18,34 @@ expect group_counts(9, 8, 1, 2) == [1]
 expect group_counts(24, 8, 2, 1) == [1, 2]
 
 test "two layers split by the textbook rule" {
-  for stator in windable(each(1..=16) * 3).filter(stator => stator.layers == 2) {
-    sections = stator.slots.gcd(stator.poles / 2)
-    most = if stator.slots / sections % 2 == 0 { 2 * sections } else { sections }
+  for spanned in windable(each(1..=16) * 3).filter(spanned => spanned.core.layers == 2) {
+    sections = spanned.core.slots.gcd(spanned.core.poles / 2)
+    most = if spanned.core.slots / sections % 2 == 0 { 2 * sections } else { sections }
     divisors = List.filled_by(most, below => below + 1).filter(count => most % count == 0)
-    expect splits(Winding(stator)).map(split => split.groups) == divisors
+    expect splits(Winding(spanned)).map(split => split.groups) == divisors
   }
 }
 
 test "no other way to wind one layer has a number of paths that isn't offered" {
-  for stator in windable(each(1..=12) * 6).filter(stator => stator.layers == 1) {
-    Stator { slots, poles, span, .. } = stator
-    expect (stator, group_counts(slots, poles, span, 1)) == (stator, possible_paths(stator))
+  for spanned in windable(each(1..=12) * 6).filter(spanned => spanned.core.layers == 1) {
+    offered = splits(Winding(spanned)).map(split => split.groups)
+    expect (spanned, offered) == (spanned, possible_paths(spanned))
   }
 }
 
 test "groups with unequal turns of wire aren't offered" {
   (turns, paths) = each((200, "[1, 2, 4]"), (202, "[1, 2]"), (201, "[1]"), (5, "[1]"))
-  winding = Winding(Stator { slots: 12, poles: 4, span: 3, layers: 2, turns })
+  winding = Winding(Core { slots: 12, poles: 4, layers: 2, turns }.with_span(3))
   expect "{splits(winding).map(split => split.groups)}" == paths
 }
 
 test "a number of paths is kept just if it divides the turns, for every remainder up to 24 slots" {
   for plain in windable(each(1..=8) * 3) {
-    coil_count = plain.slots * plain.layers / 6
+    coil_count = plain.core.slots * plain.core.layers / 6
     for turns in coil_count..2 * coil_count {
-      stator = Stator { ..plain, turns }
-      offered = splits(Winding(stator)).map(split => split.groups)
-      expect (stator, offered) == (stator, possible_paths(stator))
+      spanned = with_turns(plain, turns)
+      offered = splits(Winding(spanned)).map(split => split.groups)
+      expect (spanned, offered) == (spanned, possible_paths(spanned))
     }
   }
 }

@@ -1,7 +1,7 @@
 // A model of voltages for the tests, as arrows in the plane. It's in floating point, and uses none
 // of the program's arithmetic.
 import math { tau }
-import ./stator { Stator }
+import ./request { Core }
 
 pub data Phasor { x: F64 = 0.0, y: F64 = 0.0 }
 
@@ -16,12 +16,12 @@ pub fn Phasor.turned(self, turns: F64) -> Phasor {
   Phasor { x: @x * cos - @y * sin, y: @x * sin + @y * cos }
 }
 
-fn slot_voltage(stator: Stator, slot: Int) -> Phasor {
+fn slot_voltage(core: Core, slot: Int) -> Phasor {
   // Two more poles a slot add a whole turn to each step, and a float can't hold a huge count.
-  poles = stator.poles % (2 * stator.slots)
-  Phasor { x: 1.0 }.turned(F64(slot) * F64(poles) / 2.0 / F64(stator.slots))
+  poles = core.poles % (2 * core.slots)
+  Phasor { x: 1.0 }.turned(F64(slot) * F64(poles) / 2.0 / F64(core.slots))
 }
 
-pub fn coil_voltage(stator: Stator, slot_in: Int, slot_out: Int) -> Phasor {
-  slot_voltage(stator, slot_in).minus(slot_voltage(stator, slot_out))
+pub fn coil_voltage(core: Core, slot_in: Int, slot_out: Int) -> Phasor {
+  slot_voltage(core, slot_in).minus(slot_voltage(core, slot_out))
 }

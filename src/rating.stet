@@ -47,20 +47,20 @@ fn sine(angle: Size, half_turn: u16) -> F64 {
 fn winding_factor(winding: Winding) -> F64 {
   claim 0.0 <= result <= 20.0
 
-  stator = winding.stator
+  core = winding.core()
   coils = winding.coils(:a)
-  half_turn = u16(6 * stator.slots)
+  half_turn = u16(6 * core.slots)
   var x = 0.0, y = 0.0
   for at, coil in coils {
     invariant x.abs() <= 3.0 * F64(at) and y.abs() <= 3.0 * F64(at)
 
     // A voltage's angle is doubled, so that a quarter of a turn is a whole number too.
-    angle = 2 * coil.voltage_angle(stator)
+    angle = 2 * coil.voltage_angle(core)
     x += sine(angle + half_turn / 2, half_turn)
     y += sine(angle, half_turn)
   }
 
-  pitch = sine(stator.angle(stator.span), u16(stator.slots)).abs()
+  pitch = sine(core.angle(winding.spanned.span), u16(core.slots)).abs()
   (mean_x, mean_y) = (x / F64(coils.size), y / F64(coils.size))
   pitch * (mean_x * mean_x + mean_y * mean_y).sqrt()
 }
@@ -73,13 +73,13 @@ table current(phase: Phase) -> F64 {
 // Returns the mean square of the running total of the slots' currents, less its mean. Up to the
 // last division, these are whole numbers that a float holds exactly.
 fn staircase_mean_square(winding: Winding) -> F64 {
-  stator = winding.stator
-  var slot_currents = List.filled(stator.slots, 0.0)
+  core = winding.core()
+  var slot_currents = List.filled(core.slots, 0.0)
   for phase in Phase.all {
     for coil in winding.coils(phase) {
       at_start = if coil.direction is :forward { current(phase) } else { -current(phase) }
       slot_currents[coil.start] += at_start
-      slot_currents[coil.end(stator)] -= at_start
+      slot_currents[coil.end(winding.spanned)] -= at_start
     }
   }
 
@@ -90,7 +90,7 @@ fn staircase_mean_square(winding: Winding) -> F64 {
     sum_of_squares += height * height
   }
 
-  steps = F64(stator.slots)
+  steps = F64(core.slots)
   (steps * sum_of_squares - sum * sum) / (steps * steps)
 }
 
@@ -98,7 +98,7 @@ fn staircase_mean_square(winding: Winding) -> F64 {
 fn harmonic_share(winding: Winding, factor: F64) -> F64 {
   // The phases are balanced, so the slots' currents, as arrows, add up to 2A - B - C = 3A.
   arrows = 3.0 * factor * 2.0 * F64(winding.coils(:a).size)
-  amplitude = arrows / (pi * F64(winding.stator.pole_pairs()))
+  amplitude = arrows / (pi * F64(winding.core().pole_pairs()))
   staircase_mean_square(winding) / (amplitude * amplitude / 2.0) - 1.0
 }
 

@@ -1,11 +1,16 @@
 import ./conditions
 import ./figures { WiredCoil, factor_in_thousandths, harmonics_in_hundredths }
+import ./request { Core, SpannedCore }
 import ./samples { Draw, windable }
-import ./stator { Stator }
 import ./wiring { wired_coils }
 
 fn rated(slots: Int, poles: Int, span: Int, layers: Int) -> (Int, Int?) {
-  rating = rate(Winding(Stator { slots, poles, span, layers }))
+  figures_of(Winding(Core { slots, poles, layers }.with_span(span)))
+}
+
+// Returns the factor and the harmonics as the model in figures.tests gives them.
+pub fn figures_of(winding: Winding) -> (Int, Int?) {
+  rating = rate(winding)
   match rating.harmonics {
     :hundredths(hundredths) => (Int(rating.factor), some(hundredths))
     :over_limit => (Int(rating.factor), none)
@@ -48,51 +53,51 @@ test "a figure that's nearly halfway rounds to the nearer side" {
   expect rated(1278, 124, 497, 1).1 == 9016   // 9015.5000004, with a coil in every odd slot
 }
 
-fn expect_as_defined(stator: Stator) {
-  winding = Winding(stator)
+fn expect_as_defined(spanned: SpannedCore) {
+  winding = Winding(spanned)
   coils = Phase.all.flat_map(phase => wired_coils(winding, phase))
-  (factor, harmonics) = rated(stator.slots, stator.poles, stator.span, stator.layers)
-  expect (stator, harmonics) == (stator, harmonics_in_hundredths(stator, coils))
+  (factor, harmonics) = figures_of(winding)
+  expect (spanned, harmonics) == (spanned, harmonics_in_hundredths(spanned.core, coils))
   for phase in 0..3 {
-    expect (stator, factor) == (stator, factor_in_thousandths(stator, coils, phase))
+    expect (spanned, factor) == (spanned, factor_in_thousandths(spanned.core, coils, phase))
   }
 }
 
 test "both figures are as defined, for every request of up to 48 slots" {
   set_time_limit(120s)
-  for stator in windable(each(1..=16) * 3) { expect_as_defined(stator) }
+  for spanned in windable(each(1..=16) * 3) { expect_as_defined(spanned) }
 }
 
 test "both figures are as defined, for a core of any size" (draw: Draw) {
-  stator = draw.windable(draw.many_slots(), draw.few_poles()) else return
-  expect_as_defined(stator)
+  spanned = draw.windable(draw.many_slots(), draw.few_poles()) else return
+  expect_as_defined(spanned)
 }
 
 // Starts a coil in every other slot, and gives each to the phase whose sixth of a turn it lies in.
-fn coils_in_odd_slots(stator: Stator) -> List<WiredCoil> {
-  List.filled_by(stator.slots / 2, at => {
-    (start, end) = (2 * at, 2 * at + stator.span)
-    sixth = 6 * (start * (stator.poles / 2) % stator.slots) / stator.slots
+fn coils_in_odd_slots(spanned: SpannedCore) -> List<WiredCoil> {
+  List.filled_by(spanned.core.slots / 2, at => {
+    (start, end) = (2 * at, 2 * at + spanned.span)
+    sixth = 6 * (start * (spanned.core.poles / 2) % spanned.core.slots) / spanned.core.slots
     (slot_in, slot_out) = if sixth % 2 == 0 { (start, end) } else { (end, start) }
     WiredCoil { phase: 2 * sixth % 3, slot_in, slot_out }
   })
 }
 
 // Whether that layout has this factor, with lower harmonics.
-fn odd_slots_beat(stator: Stator, factor: Int, harmonics: Int?) -> Bool {
-  coils = coils_in_odd_slots(stator)
-  theirs = harmonics_in_hundredths(stator, coils) else return false
-  factor_in_thousandths(stator, coils, 0) == factor and theirs < (harmonics else 100_000)
+fn odd_slots_beat(spanned: SpannedCore, factor: Int, harmonics: Int?) -> Bool {
+  coils = coils_in_odd_slots(spanned)
+  theirs = harmonics_in_hundredths(spanned.core, coils) else return false
+  factor_in_thousandths(spanned.core, coils, 0) == factor and theirs < (harmonics else 100_000)
 }
 
-fn expect_no_needless_harmonics(stator: Stator) {
-  (factor, harmonics) = rated(stator.slots, stator.poles, stator.span, stator.layers)
-  expect (stator, odd_slots_beat(stator, factor, harmonics)) == (stator, false)
+fn expect_no_needless_harmonics(spanned: SpannedCore) {
+  (factor, harmonics) = figures_of(Winding(spanned))
+  expect (spanned, odd_slots_beat(spanned, factor, harmonics)) == (spanned, false)
 }
 
 test "a coil in every odd slot never has the same factor with lower harmonics, up to 72 slots" {
-  for stator in windable(each(1..=12) * 6) {
-    if stator.layers == 1 and stator.span % 2 == 1 { expect_no_needless_harmonics(stator) }
+  for spanned in windable(each(1..=12) * 6) {
+    if spanned.core.layers == 1 and spanned.span % 2 == 1 { expect_no_needless_harmonics(spanned) }
   }
 }
 
@@ -100,6 +105,6 @@ test "a coil in every odd slot never has the same factor with lower harmonics, i
   draw: Draw,
 ) {
   slots = draw.many_slots(step: 6)
-  stator = Stator { slots, poles: draw.few_poles(), span: draw.odd_span(slots), layers: 1 }
-  if conditions.refusal(stator) is none { expect_no_needless_harmonics(stator) }
+  spanned = Core { slots, poles: draw.few_poles(), layers: 1 }.with_span(draw.odd_span(slots))
+  if conditions.refusal(spanned) is none { expect_no_needless_harmonics(spanned) }
 }

@@ -2,12 +2,12 @@
 import ./conditions
 import ./printed { numbers_in }
 import ./report { refused, refused_core }
-import ./samples { requests }
-import ./stator { Stator }
+import ./request { Core, SpannedCore }
+import ./samples { requests, with_turns }
 
 // Checks that the line's numbers are the request's, and that its arithmetic is right.
-fn expect_failed_condition(stator: Stator, line: Str) {
-  Stator { slots, poles, span, layers, .. } = stator
+fn expect_failed_condition(spanned: SpannedCore, line: Str) {
+  SpannedCore { core: Core { slots, poles, layers, .. }, span } = spanned
   expect match numbers_in(line) {
     [count, 3, again, pairs, divisor] => [count, again, pairs] == [slots, slots, poles / 2]
       and divisor == 3 * slots.gcd(pairs)
@@ -25,28 +25,28 @@ fn expect_failed_condition(stator: Stator, line: Str) {
 
 test "the arithmetic that a refusal shows is right, for every request of up to 72 slots" {
   slots = each(2..=72)
-  for stator in requests(slots) {
-    refusal = conditions.refusal(stator) else continue
-    expect_failed_condition(stator, refused(stator, refusal).lines()[2])
+  for spanned in requests(slots) {
+    refusal = conditions.refusal(spanned) else continue
+    expect_failed_condition(spanned, refused(spanned, refusal).lines()[2])
   }
 }
 
 test "a core's refusal is the one for each of its spans, with no span in the heading" {
-  for stator in requests(each(2..=24)) {
-    reason = conditions.core_refusal(stator.core()) else continue
-    refusal = conditions.refusal(stator) else panic("a span mends a refused core")
-    expect refused_core(stator.core(), reason)
-      == refused(stator, refusal).replace(" span {stator.span},", "")
+  for spanned in requests(each(2..=24)) {
+    reason = conditions.core_refusal(spanned.core) else continue
+    refusal = conditions.refusal(spanned) else panic("a span mends a refused core")
+    expect refused_core(spanned.core, reason)
+      == refused(spanned, refusal).replace(" span {spanned.span},", "")
   }
 }
 
 test "a refusal is the same with turns of wire as without" {
-  for stator in requests(each(2..=24)) {
-    refusal = conditions.refusal(stator) else continue
-    wound = Stator { ..stator, turns: 101 }
+  for spanned in requests(each(2..=24)) {
+    refusal = conditions.refusal(spanned) else continue
+    wound = with_turns(spanned, 101)
     expect conditions.refusal(wound) == refusal
-    expect refused(wound, refusal) == refused(stator, refusal)
-    reason = conditions.core_refusal(wound.core()) else continue
-    expect refused_core(wound.core(), reason) == refused_core(stator.core(), reason)
+    expect refused(wound, refusal) == refused(spanned, refusal)
+    reason = conditions.core_refusal(wound.core) else continue
+    expect refused_core(wound.core, reason) == refused_core(spanned.core, reason)
   }
 }

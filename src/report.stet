@@ -3,8 +3,8 @@ import unicode
 import ./conditions { CoreRefusal, Refusal }
 import ./parallel { Split }
 import ./rating { Harmonics, Rating }
+import ./request { Core, Span, SpannedCore }
 import ./spans { Row }
-import ./stator { Core, Span, Stator }
 import ./winding { Phase, Winding }
 
 // Writes a fraction in its lowest terms.
@@ -32,9 +32,9 @@ fn harmonics_text(harmonics: Harmonics) -> Text {
   }
 }
 
-fn heading(stator: Stator) -> Text {
-  "{stator.slots} slots, {stator.poles} poles, span {stator.span}, "
-    + stator.layers.with_noun("layer", "layers")
+fn heading(spanned: SpannedCore) -> Text {
+  "{spanned.core.slots} slots, {spanned.core.poles} poles, span {spanned.span}, "
+    + spanned.core.layers.with_noun("layer", "layers")
 }
 
 fn core_heading(core: Core) -> Text {
@@ -60,11 +60,11 @@ fn core_explanation(core: Core, refusal: CoreRefusal) -> Text {
 }
 
 // Gives the condition, the numbers that fail it, and what can be done about that.
-fn explanation(stator: Stator, refusal: Refusal) -> Text {
-  Stator { slots, span, .. } = stator
-  pairs = stator.pole_pairs()
+fn explanation(spanned: SpannedCore, refusal: Refusal) -> Text {
+  SpannedCore { core: Core { slots, .. }, span } = spanned
+  pairs = spanned.core.pole_pairs()
   match refusal {
-    :any_span(reason) => core_explanation(stator.core(), reason)
+    :any_span(reason) => core_explanation(spanned.core, reason)
     :unpaired_slots => """
       For one layer, the slot count has to be divisible by 2 x gcd(slots, span).
       {slots} is not divisible by 2 x gcd({slots}, {span}) = {2 * slots.gcd(span)}.
@@ -78,8 +78,8 @@ fn explanation(stator: Stator, refusal: Refusal) -> Text {
   }
 }
 
-pub fn refused(stator: Stator, refusal: Refusal) -> Text {
-  "No balanced three-phase winding: {heading(stator)}\n{explanation(stator, refusal)}\n"
+pub fn refused(spanned: SpannedCore, refusal: Refusal) -> Text {
+  "No balanced three-phase winding: {heading(spanned)}\n{explanation(spanned, refusal)}\n"
 }
 
 pub fn refused_core(core: Core, refusal: CoreRefusal) -> Text {
@@ -95,22 +95,22 @@ fn turns_line(winding: Winding) -> Text {
 }
 
 fn summary(winding: Winding) -> Text {
-  stator = winding.stator
+  core = winding.core()
   coils = winding.coils(:a).size
-  pitch = fraction(i128(stator.span) * stator.pole_pairs(), stator.slots)
+  pitch = fraction(i128(winding.spanned.span) * core.pole_pairs(), core.slots)
   Rating { factor, harmonics } = rating.rate(winding)
   count = winding.section_count
-  section = "{stator.slots / count} slots and {stator.poles / count} poles"
+  section = "{core.slots / count} slots and {core.poles / count} poles"
   repeats = if count == 1 { "once" } else { "{count} times" }
   caveat = if winding.turns_repeat() { "" } else { ", but not with the same turns of wire" }
   opening = """
-    Balanced three-phase winding: {heading(stator)}
+    Balanced three-phase winding: {heading(winding.spanned)}
     Coils: {3 * coils}, with {coils} in each phase
 
     """
 
   opening + turns_line(winding) + """
-    Span: slot 1 to slot {stator.span + 1}, or {pitch} of an electrical turn (full pitch is 1/2)
+    Span: slot 1 to slot {winding.spanned.span + 1}, or {pitch} of an electrical turn (full pitch is 1/2)
     Winding factor: {factor_text(factor)}, with harmonics of {harmonics_text(harmonics)}
     Repeating section: {section}, {repeats} around the core{caveat}
 
@@ -124,7 +124,7 @@ fn coil_table(winding: Winding) -> Text {
   if winding.coil_turns is not none { rows[0].push("Turns") }
   for phase in Phase.all {
     for position, coil in winding.coils(phase) {
-      (start, end) = (coil.start + 1, coil.end(winding.stator) + 1)
+      (start, end) = (coil.start + 1, coil.end(winding.spanned) + 1)
       (slot_in, slot_out) = match coil.direction {
         :forward => (start, end)
         :reverse => (end, start)
@@ -146,18 +146,18 @@ fn coil_table(winding: Winding) -> Text {
 }
 
 fn slot_table(winding: Winding) -> Text {
-  stator = winding.stator
+  core = winding.core()
   var rows: List<List<Text>> = [["Slot", "Angle"]]
-  rows[0].append(if stator.layers == 1 { ["Coil"] } else { ["Top", "Bottom"] })
-  for slot in 0..stator.slots {
-    rows.push(["{slot + 1}", fraction(stator.angle(slot), stator.slots)])
+  rows[0].append(if core.layers == 1 { ["Coil"] } else { ["Top", "Bottom"] })
+  for slot in 0..core.slots {
+    rows.push(["{slot + 1}", fraction(core.angle(slot), core.slots)])
   }
 
   // A coil starts in the top of one slot, and ends in the bottom of another.
   for is_top in [true, false] {
     for phase in Phase.all {
       for position, coil in winding.coils(phase) {
-        slot = if is_top { coil.start } else { coil.end(stator) }
+        slot = if is_top { coil.start } else { coil.end(winding.spanned) }
         way = if is_top == (coil.direction is :forward) { "in" } else { "out" }
         rows[slot + 1].push("{coil_name(phase, position)} {way}")
       }
@@ -217,7 +217,7 @@ fn parallel_table(winding: Winding) -> Text {
 fn ruled_out_line(winding: Winding) -> Text {
   claim result.is_empty() == parallel.ruled_out(winding).is_empty()
 
-  turns = winding.stator.turns else return ""
+  turns = winding.core().turns else return ""
   lost = parallel.ruled_out(winding)
   if lost.is_empty() { return "" }
   paths = lost.map(split => "{split.groups}").join(", ")

@@ -1,22 +1,26 @@
 // Inputs that several modules' tests share.
 import ./conditions
-import ./stator { LayerCount, Stator }
+import ./request { Core, LayerCount, SpannedCore }
 
 // Returns every request for this core with up to two poles a slot. The angles start again after
 // that, so more poles give the same coils and winding factors, though the harmonics go on growing.
-pub fn requests(slots: Int) -> List<Stator> {
-  var found = List<Stator>()
+pub fn requests(slots: Int) -> List<SpannedCore> {
+  var found = List<SpannedCore>()
   for poles in 2..=2 * slots by 2 {
     for span in 1..slots {
-      for layers in 1..=2 { found.push(Stator { slots, poles, span, layers }) }
+      for layers in 1..=2 { found.push(Core { slots, poles, layers }.with_span(span)) }
     }
   }
 
   found
 }
 
-pub fn windable(slots: Int) -> List<Stator> {
-  requests(slots).filter(stator => conditions.refusal(stator) is none)
+pub fn windable(slots: Int) -> List<SpannedCore> {
+  requests(slots).filter(spanned => conditions.refusal(spanned) is none)
+}
+
+pub fn with_turns(spanned: SpannedCore, turns: Int?) -> SpannedCore {
+  Core { ..spanned.core, turns }.with_span(spanned.span)
 }
 
 // The random numbers that a test makes a request from. Small ones are the likeliest.
@@ -40,7 +44,7 @@ pub fn Draw.span(self, slots: Int) -> Int { 1 + Int(@reach) % (slots - 1) }
 pub fn Draw.odd_span(self, slots: Int) -> Int { 1 + 2 * (Int(@reach) % (slots / 2)) }
 
 // Returns a request for this core with the drawn span and layers, unless it would be refused.
-pub fn Draw.windable(self, slots: Int, poles: Int, turns: Int? = none) -> Stator? {
-  stator = Stator { slots, poles, span: @span(slots), layers: @layers, turns }
-  if conditions.refusal(stator) is none { stator } else { none }
+pub fn Draw.windable(self, slots: Int, poles: Int, turns: Int? = none) -> SpannedCore? {
+  spanned = Core { slots, poles, layers: @layers, turns }.with_span(@span(slots))
+  if conditions.refusal(spanned) is none { spanned } else { none }
 }

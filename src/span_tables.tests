@@ -2,7 +2,7 @@
 import ./conditions
 import ./printed { digits, number, offered_paths, paragraph }
 import ./report { comparison, layout }
-import ./stator { Core, Stator }
+import ./request { Core }
 import ./winding { Winding }
 
 // Returns the cells that a span's row should have, taken from the text of its own report.
@@ -36,9 +36,9 @@ fn expect_true_comparison(core: Core) {
   for span in 1..slots {
     is_longer = i128(span - 1) * poles >= slots
     if is_longer and expected.any(row => digits(row[1]) >= 850) { break }
-    stator = Stator { slots, poles, span, layers, turns }
-    if conditions.refusal(stator) is none {
-      expected.push(cells_from_report(span, layout(Winding(stator))))
+    spanned = Core { slots, poles, layers, turns }.with_span(span)
+    if conditions.refusal(spanned) is none {
+      expected.push(cells_from_report(span, layout(Winding(spanned))))
     }
   }
 
@@ -52,7 +52,7 @@ fn expect_true_comparison(core: Core) {
 
   expect (core, rows) == (core, expected)
   expect (core, "{lines[lines.size - 1]}") == (core, "Chosen: span {span}")
-  expect report == layout(Winding(Stator { slots, poles, span, layers, turns }))
+  expect report == layout(Winding(Core { slots, poles, layers, turns }.with_span(span)))
 }
 
 test "each row matches its span's report, and the choice follows the rules, up to 72 slots" {

@@ -2,20 +2,20 @@
 import ./conditions
 import ./parallel
 import ./rating { Rating, are_lower }
-import ./stator { Core, Span }
+import ./request { Core, Span }
 import ./winding { Winding }
 
 // `paths` has the safe numbers of paths, fewest first.
 pub data Row { span: Span, rating: Rating, paths: List<Int> }
 
 pub fn row_for(winding: Winding) -> Row {
-  claim result.span == winding.stator.span and result.rating == rating.rate(winding)
+  claim result.span == winding.spanned.span and result.rating == rating.rate(winding)
   claim result.paths == parallel.splits(winding).map(split => split.groups)
   claim never panics
   claim terminates
 
   Row {
-    span: winding.stator.span,
+    span: winding.spanned.span,
     rating: rating.rate(winding),
     paths: parallel.splits(winding).map(split => split.groups),
   }
@@ -68,8 +68,8 @@ pub fn compare(core: Core) -> List<Row> {
     }
 
     if span > full_pitch and rows.any(row => row.rating.factor >= good_factor) { break }
-    stator = core.with_span(span)
-    if conditions.refusal(stator) is none { rows.push(row_for(Winding(stator))) }
+    spanned = core.with_span(span)
+    if conditions.refusal(spanned) is none { rows.push(row_for(Winding(spanned))) }
   }
 
   rows

@@ -1,6 +1,6 @@
 import ./rating { Harmonics }
+import ./request { Core, PoleCount }
 import ./samples { Draw }
-import ./stator { PoleCount }
 
 fn compared(slots: Int, poles: Int, layers: Int) -> List<Int> {
   compare(Core { slots, poles, layers }).map(row => row.span)

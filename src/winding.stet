@@ -11,7 +11,7 @@ import ./deal
 import ./divisors { divides, step_back }
 import ./pattern { Pattern, starts_fill_slots, starts_repeat }
 import ./rating { Rating, are_lower, rate }
-import ./stator { Stator }
+import ./request { Core, SpannedCore }
 import ./wire
 
 pub table Phase | letter: Str {
@@ -22,7 +22,7 @@ pub table Phase | letter: Str {
 
 // The claims are about `coils` and not the private lists, since that's what other modules read.
 pub type Winding {
-  pub readonly stator: Stator,
+  pub readonly spanned: SpannedCore,
   pub readonly section_count: Int,
   // The turns of wire in a phase's coils, in order, if any were asked for. All phases have these.
   pub readonly coil_turns: List<Int>?,
@@ -31,41 +31,41 @@ pub type Winding {
   c: List<Coil>,
 }
   // The phases have equal coil counts, and sit exactly a third of an electrical turn apart.
-  claim is_third_after(@stator, @coils(:b), @coils(:a))
-  claim is_third_after(@stator, @coils(:c), @coils(:b))
+  claim is_third_after(@core(), @coils(:b), @coils(:a))
+  claim is_third_after(@core(), @coils(:c), @coils(:b))
 
   // Each coil has two of the core's coil sides, and each phase has a third of the coils.
-  claim 6 * @coils(:a).size == @stator.slots * @stator.layers
+  claim 6 * @coils(:a).size == @core().slots * @core().layers
 
   // A phase's voltage can't cancel: it has coils, they all pull the same way, and a coil's two
   // sides are never at one angle.
   claim @coils(:a).has(Coil { start: 0, direction: :forward })
   claim every one in @coils(:a) {
-    every other in @coils(:a) { pull_together(@stator, one, other) }
+    every other in @coils(:a) { pull_together(@core(), one, other) }
   }
-  claim @stator.span * (@stator.poles / 2) % @stator.slots != 0
+  claim @spanned.span * (@core().poles / 2) % @core().slots != 0
 
   // Every slot holds exactly the requested number of coil sides.
-  claim fill_core(@stator, @coils(:a) + @coils(:b) + @coils(:c))
+  claim fill_core(@spanned, @coils(:a) + @coils(:b) + @coils(:c))
 
   // No two coils need the top of one slot.
-  claim start_apart(@stator, @coils(:a) + @coils(:b) + @coils(:c))
+  claim start_apart(@core(), @coils(:a) + @coils(:b) + @coils(:c))
 
   // A section has a whole number of slots and of pole pairs. Each phase repeats after it, with the
   // same directions, and the winding doesn't repeat any sooner.
-  claim divides(@section_count, @stator.slots) and divides(@section_count, @stator.poles / 2)
+  claim divides(@section_count, @core().slots) and divides(@section_count, @core().poles / 2)
   claim every phase in Phase.all {
-    repeat_after(@stator, @coils(phase), @stator.slots / @section_count)
+    repeat_after(@core(), @coils(phase), @core().slots / @section_count)
   }
-  claim every distance in 1..@stator.slots / @section_count {
-    not repeat_after(@stator, @coils(:a), distance)
+  claim every distance in 1..@core().slots / @section_count {
+    not repeat_after(@core(), @coils(:a), distance)
   }
 
   // Each phase's coils add up to exactly the turns that were asked for. Every coil has at least one
   // turn, and no two coils differ by more than one.
-  claim (@coil_turns is none) == (@stator.turns is none)
+  claim (@coil_turns is none) == (@core().turns is none)
   claim if @coil_turns is some(shares) {
-    @stator.turns == shares.sum()
+    @core().turns == shares.sum()
       and (every phase in Phase.all { @coils(phase).size == shares.size })
       and every one in shares {
         one >= 1 and every other in shares { one - other <= 1 }
@@ -73,89 +73,93 @@ pub type Winding {
   }
 
   // A phase's first k coils together get k times the average, rounded up.
-  claim if @coil_turns is some(shares) and @stator.turns is some(turns) {
+  claim if @coil_turns is some(shares) and @core().turns is some(turns) {
     every k in 1..=shares.size { shares[..k].sum() == (k * turns).ceil_div(shares.size) }
   }
 
-fn fills_every_slot(stator: Stator, coils: [Coil]) -> Bool {
-  proved require are_on_core(stator, coils)
-  claim result == fill_core(stator, coils)
+fn fills_every_slot(spanned: SpannedCore, coils: [Coil]) -> Bool {
+  proved require are_on_core(spanned.core, coils)
+  claim result == fill_core(spanned, coils)
   claim never panics
 
-  var sides = List.filled(stator.slots, 0)
+  var sides = List.filled(spanned.core.slots, 0)
   for at, coil in coils {
-    invariant every slot in 0..stator.slots { sides[slot] == sides_in(stator, coils[..at], slot) }
+    invariant every slot in 0..spanned.core.slots {
+      sides[slot] == sides_in(spanned, coils[..at], slot)
+    }
 
     sides[coil.start] += 1
-    sides[coil.end(stator)] += 1
+    sides[coil.end(spanned)] += 1
   }
 
-  sides.all(count => count == stator.layers)
+  sides.all(count => count == spanned.core.layers)
 }
 
-fn next_phase(stator: Stator, coils: [Coil], shift: Size) -> List<Coil> {
-  proved require 3 * stator.angle(shift) == stator.slots
-  claim is_third_after(stator, result, coils)
-  claim start_after(stator, result, coils, shift)
+fn next_phase(core: Core, coils: [Coil], shift: Size) -> List<Coil> {
+  proved require 3 * core.angle(shift) == core.slots
+  claim is_third_after(core, result, coils)
+  claim start_after(core, result, coils, shift)
 
-  coils.map(coil => coil.moved(stator, shift))
+  coils.map(coil => coil.moved(core, shift))
 }
 
 // Starts a coil in each of the pattern's slots, and deals the coils to the phases.
 fn wind(pattern: Pattern) -> Winding {
-  claim result.stator == pattern.stator
+  claim result.spanned == pattern.spanned
   claim never panics
   claim terminates
 
-  stator = pattern.stator
+  core = pattern.core()
   shift = pattern.phase_shift()
   a = deal.first_phase(pattern)
-  b = next_phase(stator, a, shift)
-  c = next_phase(stator, b, shift)
+  b = next_phase(core, a, shift)
+  c = next_phase(core, b, shift)
   proof {
     phases_fill_core(pattern, a, b, c, shift)
-    balance.sides_add_up(stator, a + b + c, stator.slots)
-    prove 6 * a.size == stator.slots * stator.layers
-    phases_repeat_alike(stator, b, a, shift, pattern.section_slots())
-    phases_repeat_alike(stator, c, b, shift, pattern.section_slots())
+    balance.sides_add_up(pattern.spanned, a + b + c, core.slots)
+    prove 6 * a.size == core.slots * core.layers
+    phases_repeat_alike(core, b, a, shift, pattern.section_slots())
+    phases_repeat_alike(core, c, b, shift, pattern.section_slots())
   }
 
-  if not fills_every_slot(stator, a + b + c) { panic("the three phases fill every slot") }
+  if not fills_every_slot(pattern.spanned, a + b + c) { panic("the three phases fill every slot") }
 
-  coil_turns = stator.turns.map(turns => wire.share(turns, a.size))
-  Winding { stator, section_count: pattern.section_count(), coil_turns, a, b, c }
+  coil_turns = core.turns.map(turns => wire.share(turns, a.size))
+  Winding { spanned: pattern.spanned, section_count: pattern.section_count(), coil_turns, a, b, c }
 }
 
 spec fn improves_on(one: Rating, other: Rating) -> Bool {
   one.factor == other.factor and are_lower(one.harmonics, other.harmonics)
 }
 
-pub fn Winding.new(stator: Stator) -> Winding {
-  require conditions.refusal(stator) is none
-  claim result.stator == stator
+pub fn Winding.new(spanned: SpannedCore) -> Winding {
+  require conditions.refusal(spanned) is none
+  claim result.spanned == spanned
 
   // With one layer and an odd span, a coil in every other slot wouldn't be an improvement.
-  claim if stator.layers == 1 and stator.span % 2 == 1 {
-    not improves_on(rate(wind(Pattern.every_other_slot(stator))), rate(result))
+  claim if spanned.core.layers == 1 and spanned.span % 2 == 1 {
+    not improves_on(rate(wind(Pattern.every_other_slot(spanned))), rate(result))
   }
 
   // The usual pattern is only given up for a winding that improves on it.
-  spec plain = wind(Pattern(stator))
+  spec plain = wind(Pattern(spanned))
   claim result == plain or improves_on(rate(result), rate(plain))
 
   // Every request that meets the conditions gets a winding.
   claim never panics
   claim terminates
 
-  usual = wind(Pattern(stator))
-  if stator.layers == 2 or stator.span % 2 == 0 { return usual }
+  usual = wind(Pattern(spanned))
+  if spanned.core.layers == 2 or spanned.span % 2 == 0 { return usual }
 
   // The usual pattern has the highest voltage, but this one may match it with lower harmonics.
-  other = wind(Pattern.every_other_slot(stator))
+  other = wind(Pattern.every_other_slot(spanned))
   (before, after) = (rate(usual), rate(other))
   is_better = after.factor == before.factor and after.harmonics.rank() < before.harmonics.rank()
   if is_better { other } else { usual }
 }
+
+pub fn Winding.core(self) -> Core { @spanned.core }
 
 // Returns a phase's coils in the order that they're connected in series.
 pub fn Winding.coils(self, phase: Phase) -> [Coil] {
@@ -169,14 +173,19 @@ pub fn Winding.coils(self, phase: Phase) -> [Coil] {
 // Whether each coil has the same turns of wire as its twins in the other sections. The spare turns
 // are spread evenly, so it does just if they divide among the sections, as with groups in parallel.
 pub fn Winding.turns_repeat(self) -> Bool {
-  turns = @stator.turns else return true
+  turns = @core().turns else return true
   turns % @section_count == 0
 }
 
 // Each winding is balanced in the very sense that a refusal rules out.
 pub proof fn windings_are_balanced(winding: Winding) {
-  claim balance.is_balanced(winding.stator, winding.coils(:a), winding.coils(:b), winding.coils(:c))
+  claim balance.is_balanced(
+    winding.spanned,
+    winding.coils(:a),
+    winding.coils(:b),
+    winding.coils(:c),
+  )
 
   // The span isn't a whole number of turns, so A1 has a voltage.
-  balance.only_whole_turns_cancel(winding.stator, winding.coils(:a)[0])
+  balance.only_whole_turns_cancel(winding.spanned, winding.coils(:a)[0])
 }

@@ -1,5 +1,5 @@
 // Shares a phase's turns of wire among its coils.
-import ./stator { TurnCount }
+import ./request { TurnCount }
 
 // Returns the turns in each coil, in the order of their numbers.
 pub fn share(turns: TurnCount, coil_count: Size) -> List<Int> {

@@ -12,14 +12,14 @@ pub fn signed_starts(coils: [Coil]) -> List<Int> {
 // Turns each coil's direction into its in and out slots. The models wrap those around the core.
 pub fn wired_coils(winding: Winding, phase: Phase) -> List<WiredCoil> {
   winding.coils(phase).map(coil => {
-    (start, end) = (coil.start, coil.start + winding.stator.span)
+    (start, end) = (coil.start, coil.start + winding.spanned.span)
     (slot_in, slot_out) = if coil.direction is :forward { (start, end) } else { (end, start) }
     WiredCoil { phase: Int(phase), slot_in, slot_out }
   })
 }
 
 pub fn coil_voltages(winding: Winding, phase: Phase) -> List<Phasor> {
-  wired_coils(winding, phase).map(coil => coil_voltage(winding.stator, coil.slot_in, coil.slot_out))
+  wired_coils(winding, phase).map(coil => coil_voltage(winding.core(), coil.slot_in, coil.slot_out))
 }
 
 pub fn phase_voltage(winding: Winding, phase: Phase) -> Phasor {

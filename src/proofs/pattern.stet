@@ -2,16 +2,16 @@
 part of pattern
 
 // A span is an odd number of blocks, and the blocks pair off.
-spec fn suits(stator: Stator, starts: Starts) -> Bool {
+spec fn suits(spanned: SpannedCore, starts: Starts) -> Bool {
   match starts {
-    :every_slot => stator.layers == 2
-    :slot_blocks(width) => stator.layers == 1
-      and divides(2 * width, stator.slots)
-      and divides(2 * width, common_period(stator))
-      and stator.span % (2 * width) == width
-    :belt_blocks(width) => stator.layers == 1
-      and divides(2 * width, places_per_belt(stator))
-      and stator.span % (2 * width) == width
+    :every_slot => spanned.core.layers == 2
+    :slot_blocks(width) => spanned.core.layers == 1
+      and divides(2 * width, spanned.core.slots)
+      and divides(2 * width, common_period(spanned))
+      and spanned.span % (2 * width) == width
+    :belt_blocks(width) => spanned.core.layers == 1
+      and divides(2 * width, places_per_belt(spanned.core))
+      and spanned.span % (2 * width) == width
   }
 }
 
@@ -50,12 +50,12 @@ proof fn doubling_divides(slots: Int, span: Int, base: Int, times: Int) {
 }
 
 // Each slot's place in its belt is this many after the last slot's.
-spec fn place_step(stator: Stator) -> Int {
+spec fn place_step(core: Core) -> Int {
   opaque
 
-  claim result >= 0 and result * place_spacing(stator) == 6 * stator.angle(1)
+  claim result >= 0 and result * place_spacing(core) == 6 * core.angle(1)
 
-  6 * stator.angle(1) / place_spacing(stator)
+  6 * core.angle(1) / place_spacing(core)
 }
 
 proof fn scaled_remainder(number: Int, divisor: Int, factor: Int) {
@@ -63,19 +63,19 @@ proof fn scaled_remainder(number: Int, divisor: Int, factor: Int) {
   claim number * factor % (divisor * factor) / factor == number % divisor
 }
 
-proof fn places_are_evenly_stepped(stator: Stator, slot: Size) {
-  claim place_in_belt(stator, slot) == slot * place_step(stator) % places_per_belt(stator)
+proof fn places_are_evenly_stepped(core: Core, slot: Size) {
+  claim place_in_belt(core, slot) == slot * place_step(core) % places_per_belt(core)
 
-  prove 6 * stator.angle(slot) % stator.slots == slot * (6 * stator.angle(1)) % stator.slots
+  prove 6 * core.angle(slot) % core.slots == slot * (6 * core.angle(1)) % core.slots
 
-  scaled_remainder(slot * place_step(stator), places_per_belt(stator), place_spacing(stator))
+  scaled_remainder(slot * place_step(core), places_per_belt(core), place_spacing(core))
 }
 
-proof fn place_step_is_odd(stator: Stator) {
-  require divides(2, places_per_belt(stator))
-  claim place_step(stator) % 2 == 1
+proof fn place_step_is_odd(core: Core) {
+  require divides(2, places_per_belt(core))
+  claim place_step(core) % 2 == 1
 
-  divisors.gcd_leaves_no_common_factor(stator.slots, 6 * stator.angle(1), 2)
+  divisors.gcd_leaves_no_common_factor(core.slots, 6 * core.angle(1), 2)
 }
 
 proof fn block_parity(number: Int, width: Int) {
@@ -109,15 +109,15 @@ proof fn blocks_repeat(a: Int, b: Int, width: Int) {
   divisors.same_remainder(2 * width, a, b)
 }
 
-proof fn places_repeat(stator: Stator, slot: Size, other: Size) {
-  require divides(places_per_belt(stator), slot - other)
-  claim place_in_belt(stator, slot) == place_in_belt(stator, other)
+proof fn places_repeat(core: Core, slot: Size, other: Size) {
+  require divides(places_per_belt(core), slot - other)
+  claim place_in_belt(core, slot) == place_in_belt(core, other)
 
-  step = place_step(stator)
+  step = place_step(core)
 
   // A slot's place is its number times the step, less any whole belts.
-  places_are_evenly_stepped(stator, slot)
-  divisors.same_remainder(places_per_belt(stator), slot * step, other * step)
+  places_are_evenly_stepped(core, slot)
+  divisors.same_remainder(places_per_belt(core), slot * step, other * step)
 }
 
 // If the first condition holds, 3 doesn't divide `place_step`.
@@ -154,33 +154,34 @@ proof fn thirds_make_one_third(angle: Int, thirds: Int, turn: Int) {
 }
 
 // Every pattern repeats after this many slots.
-spec fn common_period(stator: Stator) -> Int {
-  2 * even_part(stator.span) * places_per_belt(stator)
+spec fn common_period(spanned: SpannedCore) -> Int {
+  2 * even_part(spanned.span) * places_per_belt(spanned.core)
 }
 
 // A distance that's a third of a turn, though it may go around the core many times.
-spec fn long_phase_shift(stator: Stator) -> Int {
+spec fn long_phase_shift(spanned: SpannedCore) -> Int {
   opaque
 
-  require conditions.are_met(stator)
-  claim result >= 0 and divides(common_period(stator), result)
-  claim 3 * (result * stator.angle(1) % stator.slots) == stator.slots
+  require conditions.are_met(spanned)
+  claim result >= 0 and divides(common_period(spanned), result)
+  claim 3 * (result * spanned.core.angle(1) % spanned.core.slots) == spanned.core.slots
 
-  thirds = even_part(stator.span) * place_step(stator)
-  prove not divides(3, place_step(stator)) by {
-    unfold place_step(stator)
-    spacing_has_a_spare_three(stator.slots, stator.poles / 2)
+  SpannedCore { core, span } = spanned
+  thirds = even_part(span) * place_step(core)
+  prove not divides(3, place_step(core)) by {
+    unfold place_step(core)
+    spacing_has_a_spare_three(core.slots, core.poles / 2)
   }
 
-  prove not divides(3, even_part(stator.span)) by {
-    unfold even_part(stator.span)
-    three_divides_no_power_of_two(stator.span.trailing_zeros())
+  prove not divides(3, even_part(span)) by {
+    unfold even_part(span)
+    three_divides_no_power_of_two(span.trailing_zeros())
   }
 
   prove not divides(3, thirds)
-  prove 3 * (common_period(stator) * stator.angle(1)) == thirds * stator.slots
-  thirds_make_one_third(common_period(stator) * stator.angle(1), thirds, stator.slots)
-  thirds % 3 * common_period(stator)
+  prove 3 * (common_period(spanned) * core.angle(1)) == thirds * core.slots
+  thirds_make_one_third(common_period(spanned) * core.angle(1), thirds, core.slots)
+  thirds % 3 * common_period(spanned)
 }
 
 proof fn sections_keep_angles(distance: Int, section: Int, pairs: Int, slots: Int) {
@@ -193,14 +194,14 @@ spec fn known_phase_shift(pattern: Pattern) -> Int {
   opaque
 
   claim 0 <= result < pattern.section_slots() and divides(pattern.period(), result)
-  claim 3 * (result * (pattern.stator.poles / 2) % pattern.stator.slots) == pattern.stator.slots
+  claim 3 * (result * (pattern.core().poles / 2) % pattern.core().slots) == pattern.core().slots
 
-  stator = pattern.stator
-  (shift, section) = (long_phase_shift(stator), pattern.section_slots())
-  divisors.divides_in_turn(pattern.period(), common_period(stator), shift)
+  core = pattern.core()
+  (shift, section) = (long_phase_shift(pattern.spanned), pattern.section_slots())
+  divisors.divides_in_turn(pattern.period(), common_period(pattern.spanned), shift)
   divisors.divides_product(pattern.period(), section, shift / section)
   divisors.divides_sum(pattern.period(), shift, section * (shift / section))
-  sections_keep_angles(shift, section, stator.poles / 2, stator.slots)
+  sections_keep_angles(shift, section, core.poles / 2, core.slots)
   shift % section
 }
 
@@ -216,12 +217,12 @@ proof fn blocks_repeat_no_sooner(width: Int, slots: Int, distance: Int) {
   block_parity(distance, width)
 }
 
-proof fn whole_turns_keep_places(stator: Stator, distance: Size) {
-  require stator.angle(distance) == 0
-  claim divides(places_per_belt(stator), distance)
+proof fn whole_turns_keep_places(core: Core, distance: Size) {
+  require core.angle(distance) == 0
+  claim divides(places_per_belt(core), distance)
 
-  divisors.divides_gcd_multiple(stator.slots, stator.slots, 6 * stator.angle(1), distance)
-  divisors.common_factor_cancels(places_per_belt(stator), distance, place_spacing(stator))
+  divisors.divides_gcd_multiple(core.slots, core.slots, 6 * core.angle(1), distance)
+  divisors.common_factor_cancels(places_per_belt(core), distance, place_spacing(core))
 }
 
 // The section is the least common multiple of the period, and of the slots that angles repeat in.

@@ -3,19 +3,19 @@ part of winding
 
 // Each slot that the pattern starts a coil in, counted from `offset`, has one of these coils.
 spec fn follow_pattern(pattern: Pattern, offset: Size, coils: [Coil]) -> Bool {
-  are_on_core(pattern.stator, coils) and every slot in 0..pattern.stator.slots {
-    starts_in(coils, slot) == Int(pattern.starts_coil((slot + offset) % pattern.stator.slots))
+  are_on_core(pattern.core(), coils) and every slot in 0..pattern.core().slots {
+    starts_in(coils, slot) == Int(pattern.starts_coil((slot + offset) % pattern.core().slots))
   }
 }
 
 proof fn pattern_fills_slot(pattern: Pattern, offset: Size, coils: [Coil], slot: Int) {
-  require follow_pattern(pattern, offset, coils), 0 <= slot < pattern.stator.slots
-  claim sides_in(pattern.stator, coils, slot) == pattern.stator.layers
+  require follow_pattern(pattern, offset, coils), 0 <= slot < pattern.core().slots
+  claim sides_in(pattern.spanned, coils, slot) == pattern.core().layers
 
-  Stator { slots, span, .. } = pattern.stator
+  (slots, span) = (pattern.core().slots, pattern.spanned.span)
   back = step_back(slot, span, slots)
   start = (back + offset) % slots
-  balance.ends_follow_starts(pattern.stator, coils, back)
+  balance.ends_follow_starts(pattern.spanned, coils, back)
   divisors.steps_commute(back, span, offset, slots)
   starts_fill_slots(pattern, start)
   starts_repeat(pattern, start + span, (start + span) % slots)
@@ -32,57 +32,59 @@ proof fn phases_share_slot(
 ) {
   require deal.is_first_phase(pattern, lead, a),
     pattern.is_phase_shift(shift),
-    are_on_core(pattern.stator, a)
-  require start_after(pattern.stator, b, a, shift), start_after(pattern.stator, c, b, shift)
-  require 0 <= slot < pattern.stator.slots
+    are_on_core(pattern.core(), a)
+  require start_after(pattern.core(), b, a, shift), start_after(pattern.core(), c, b, shift)
+  require 0 <= slot < pattern.core().slots
   claim starts_in(a + b + c, slot)
-    == Int(pattern.starts_coil((slot + lead.start) % pattern.stator.slots))
+    == Int(pattern.starts_coil((slot + lead.start) % pattern.core().slots))
 
-  stator = pattern.stator
-  second = step_back(slot, shift, stator.slots)
-  first = step_back(second, shift, stator.slots)
-  balance.starts_move_along(stator, c, b, shift, second)
-  balance.starts_move_along(stator, b, a, shift, second)
-  balance.starts_move_along(stator, b, a, shift, first)
+  core = pattern.core()
+  second = step_back(slot, shift, core.slots)
+  first = step_back(second, shift, core.slots)
+  balance.starts_move_along(core, c, b, shift, second)
+  balance.starts_move_along(core, b, a, shift, second)
+  balance.starts_move_along(core, b, a, shift, first)
   deal.first_phase_takes_one_of_three(pattern, lead, a, shift, first)
 }
 
 proof fn phases_fill_core(pattern: Pattern, a: [Coil], b: [Coil], c: [Coil], shift: Size) {
   require any lead: Coil { deal.is_first_phase(pattern, lead, a) }
-  require pattern.is_phase_shift(shift), are_on_core(pattern.stator, a)
-  require start_after(pattern.stator, b, a, shift), start_after(pattern.stator, c, b, shift)
-  claim fill_core(pattern.stator, a + b + c) and start_apart(pattern.stator, a + b + c)
+  require pattern.is_phase_shift(shift), are_on_core(pattern.core(), a)
+  require start_after(pattern.core(), b, a, shift), start_after(pattern.core(), c, b, shift)
+  claim fill_core(pattern.spanned, a + b + c) and start_apart(pattern.core(), a + b + c)
 
-  stator = pattern.stator
-  prove are_on_core(stator, a + b + c)
+  core = pattern.core()
+  prove are_on_core(core, a + b + c)
   prove every lead: Coil {
     if deal.is_first_phase(pattern, lead, a) {
-      fill_core(stator, a + b + c) and start_apart(stator, a + b + c)
+      fill_core(pattern.spanned, a + b + c) and start_apart(core, a + b + c)
     }
   } by {
-    prove every slot in 0..stator.slots {
-      starts_in(a + b + c, slot) == Int(pattern.starts_coil((slot + lead.start) % stator.slots))
+    prove every slot in 0..core.slots {
+      starts_in(a + b + c, slot) == Int(pattern.starts_coil((slot + lead.start) % core.slots))
     } by {
       phases_share_slot(pattern, lead, a, b, c, shift, slot)
     }
 
-    prove every slot in 0..stator.slots { sides_in(stator, a + b + c, slot) == stator.layers } by {
+    prove every slot in 0..core.slots {
+      sides_in(pattern.spanned, a + b + c, slot) == core.layers
+    } by {
       pattern_fills_slot(pattern, lead.start, a + b + c, slot)
     }
   }
 }
 
 proof fn phases_repeat_alike(
-  stator: Stator,
+  core: Core,
   later: [Coil],
   earlier: [Coil],
   shift: Size,
   distance: Size,
 ) {
-  require shift < stator.slots,
-    are_on_core(stator, earlier),
-    later == earlier.map(coil => coil.moved(stator, shift))
-  claim repeat_after(stator, later, distance) == repeat_after(stator, earlier, distance)
+  require shift < core.slots,
+    are_on_core(core, earlier),
+    later == earlier.map(coil => coil.moved(core, shift))
+  claim repeat_after(core, later, distance) == repeat_after(core, earlier, distance)
 
-  balance.copies_repeat_alike(stator, later, earlier, shift, false, distance)
+  balance.copies_repeat_alike(core, later, earlier, shift, false, distance)
 }

@@ -4,23 +4,20 @@ part proofs/conditions
 import ./balance { fill_core, is_balanced, sides_differ, starts_in }
 import ./coil { Coil, exact_voltage_angle }
 import ./divisors
-import ./request { Core, SpannedCore }
+import ./request { Core, Span, SpannedCore }
 
-// No change of span can mend these.
-pub type CoreRefusal =
+// No change of span can mend the first two. The others hold the span that's at fault.
+pub type Refusal =
   // The slots lie at slots / gcd(slots, pole pairs) different angles. Unless 3 divides that number,
   // no set of coils is a third of a turn from another.
   | no_third_turn
   // In a single layer, each coil has two slots to itself.
-  | odd_slots
-
-pub type Refusal =
-  | any_span(CoreRefusal)
+  | odd_slot_count
   // Stepping around the core by the span visits slots / gcd(slots, span) slots before it returns.
   // In a single layer, the coils have to pair those off.
-  | unpaired_slots
+  | unpaired_slots(Span)
   // Both sides of a coil lie at the same angle, so their voltages cancel.
-  | no_voltage
+  | no_voltage(Span)
 
 spec fn has_third_turn(core: Core) -> Bool {
   core.slots % (3 * core.slots.gcd(core.poles / 2)) == 0
@@ -41,18 +38,19 @@ pub spec fn are_met(spanned: SpannedCore) -> Bool {
 }
 
 // Returns the first condition that fails whatever the span.
-pub fn core_refusal(core: Core) -> CoreRefusal? {
+pub fn core_refusal(core: Core) -> Refusal? {
   // The condition that's named really fails, and a core that isn't refused can take a span of 1.
   claim match result {
     some(:no_third_turn) => not has_third_turn(core)
-    some(:odd_slots) => has_third_turn(core) and core.layers == 1 and core.slots % 2 != 0
+    some(:odd_slot_count) => has_third_turn(core) and core.layers == 1 and core.slots % 2 != 0
+    some(:unpaired_slots(_) | :no_voltage(_)) => false
     none => core.slots > 1 and are_met(core.with_span(1))
   }
 
   claim never panics
 
   if core.slots % (3 * core.slots.gcd(core.pole_pairs())) != 0 { return :no_third_turn }
-  if core.layers == 1 and core.slots % 2 != 0 { return :odd_slots }
+  if core.layers == 1 and core.slots % 2 != 0 { return :odd_slot_count }
   none
 }
 
@@ -60,24 +58,28 @@ pub fn core_refusal(core: Core) -> CoreRefusal? {
 pub fn refusal(spanned: SpannedCore) -> Refusal? {
   // The condition that's named really fails, and a request that meets them all isn't refused.
   claim match result {
-    some(:any_span(:no_third_turn)) => not has_third_turn(spanned.core)
-    some(:any_span(:odd_slots)) => spanned.core.layers == 1 and spanned.core.slots % 2 != 0
-    some(:unpaired_slots) => spanned.core.layers == 1 and not slots_pair_off(spanned)
-    some(:no_voltage) => not has_voltage(spanned)
+    some(:no_third_turn) => not has_third_turn(spanned.core)
+    some(:odd_slot_count) => spanned.core.layers == 1 and spanned.core.slots % 2 != 0
+    some(:unpaired_slots(span)) =>
+      span == spanned.span and spanned.core.layers == 1 and not slots_pair_off(spanned)
+    some(:no_voltage(span)) => span == spanned.span and not has_voltage(spanned)
     none => are_met(spanned)
   }
 
   // The conditions before it hold, so its advice about the layers or the span isn't futile.
-  claim if not has_third_turn(spanned.core) { result == :any_span(:no_third_turn) }
-  claim if result == :unpaired_slots { spanned.core.slots % 2 == 0 }
-  claim if result == :no_voltage { spanned.core.layers == 2 or slots_pair_off(spanned) }
+  claim if not has_third_turn(spanned.core) { result == :no_third_turn }
+  claim if result is some(:unpaired_slots(_)) { spanned.core.slots % 2 == 0 }
+  claim if result is some(:no_voltage(_)) { spanned.core.layers == 2 or slots_pair_off(spanned) }
 
   claim never panics
 
   SpannedCore { core, span } = spanned
-  if core_refusal(core) is some(reason) { return :any_span(reason) }
-  if core.layers == 1 and core.slots % (2 * core.slots.gcd(span)) != 0 { return :unpaired_slots }
-  if core.angle(span) == 0 { return :no_voltage }
+  if core_refusal(core) is some(reason) { return reason }
+  if core.layers == 1 and core.slots % (2 * core.slots.gcd(span)) != 0 {
+    return :unpaired_slots(span)
+  }
+
+  if core.angle(span) == 0 { return :no_voltage(span) }
   none
 }
 

@@ -3,14 +3,14 @@ import ./phasors { Phasor, coil_voltage }
 
 expect refusal(Core { slots: 36, poles: 4, layers: 2 }.with_span(7)) is none
 expect refusal(Core { slots: 12, poles: 10, layers: 1 }.with_span(1)) is none
-expect refusal(Core { slots: 32, poles: 4, layers: 2 }.with_span(7)) == :any_span(:no_third_turn)
-expect refusal(Core { slots: 24, poles: 6, layers: 2 }.with_span(4)) == :any_span(:no_third_turn)
-expect refusal(Core { slots: 9, poles: 8, layers: 1 }.with_span(1)) == :any_span(:odd_slots)
-expect refusal(Core { slots: 36, poles: 4, layers: 1 }.with_span(8)) == :unpaired_slots
-expect refusal(Core { slots: 36, poles: 4, layers: 2 }.with_span(18)) == :no_voltage
+expect refusal(Core { slots: 32, poles: 4, layers: 2 }.with_span(7)) == :no_third_turn
+expect refusal(Core { slots: 24, poles: 6, layers: 2 }.with_span(4)) == :no_third_turn
+expect refusal(Core { slots: 9, poles: 8, layers: 1 }.with_span(1)) == :odd_slot_count
+expect refusal(Core { slots: 36, poles: 4, layers: 1 }.with_span(8)) == :unpaired_slots(8)
+expect refusal(Core { slots: 36, poles: 4, layers: 2 }.with_span(18)) == :no_voltage(18)
 
 expect core_refusal(Core { slots: 1, poles: 2, layers: 1 }) == :no_third_turn
-expect core_refusal(Core { slots: 9, poles: 4, layers: 1 }) == :odd_slots
+expect core_refusal(Core { slots: 9, poles: 4, layers: 1 }) == :odd_slot_count
 expect core_refusal(Core { slots: 9, poles: 4, layers: 2 }) is none
 
 test "up to 72 slots, a core is refused exactly when each of its spans is" {

@@ -53,12 +53,12 @@ fn main() -> u8 {
       if options.span is some(span) {
         spanned = core.with_span(span)
         match conditions.refusal(spanned) {
-          some(refusal) => exit_code == 1 and text == report.refused(spanned, refusal)
+          some(refusal) => exit_code == 1 and text == report.refused(core, span, refusal)
           none => exit_code == 0 and text == report.layout(Winding(spanned))
         }
       } else {
         match conditions.core_refusal(core) {
-          some(refusal) => exit_code == 1 and text == report.refused_core(core, refusal)
+          some(refusal) => exit_code == 1 and text == report.refused(core, none, refusal)
           none => exit_code == 0 and text == report.comparison(core)
         }
       }
@@ -89,7 +89,7 @@ fn main() -> u8 {
   core = Core { slots, poles, layers, turns }
   given = span else {
     if conditions.core_refusal(core) is some(refusal) {
-      return print(report.refused_core(core, refusal), 1)
+      return print(report.refused(core, none, refusal), 1)
     }
 
     return print(report.comparison(core), 0)
@@ -97,7 +97,7 @@ fn main() -> u8 {
 
   spanned = core.with_span(given)
   if conditions.refusal(spanned) is some(refusal) {
-    return print(report.refused(spanned, refusal), 1)
+    return print(report.refused(core, given, refusal), 1)
   }
 
   print(report.layout(Winding(spanned)), 0)

@@ -1,7 +1,7 @@
 // These tests check the text of a refusal.
 import ./conditions
 import ./printed { numbers_in }
-import ./report { refused, refused_core }
+import ./report { refused }
 import ./request { Core, SpannedCore }
 import ./samples { requests, with_turns }
 
@@ -27,7 +27,7 @@ test "the arithmetic that a refusal shows is right, for every request of up to 7
   slots = each(2..=72)
   for spanned in requests(slots) {
     refusal = conditions.refusal(spanned) else continue
-    expect_failed_condition(spanned, refused(spanned, refusal).lines()[2])
+    expect_failed_condition(spanned, refused(spanned.core, spanned.span, refusal).lines()[2])
   }
 }
 
@@ -35,8 +35,8 @@ test "a core's refusal is the one for each of its spans, with no span in the hea
   for spanned in requests(each(2..=24)) {
     reason = conditions.core_refusal(spanned.core) else continue
     refusal = conditions.refusal(spanned) else panic("a span mends a refused core")
-    expect refused_core(spanned.core, reason)
-      == refused(spanned, refusal).replace(" span {spanned.span},", "")
+    expect refused(spanned.core, none, reason)
+      == refused(spanned.core, spanned.span, refusal).replace(" span {spanned.span},", "")
   }
 }
 
@@ -45,8 +45,8 @@ test "a refusal is the same with turns of wire as without" {
     refusal = conditions.refusal(spanned) else continue
     wound = with_turns(spanned, 101)
     expect conditions.refusal(wound) == refusal
-    expect refused(wound, refusal) == refused(spanned, refusal)
+    expect refused(wound.core, wound.span, refusal) == refused(spanned.core, spanned.span, refusal)
     reason = conditions.core_refusal(wound.core) else continue
-    expect refused_core(wound.core, reason) == refused_core(spanned.core, reason)
+    expect refused(wound.core, none, reason) == refused(spanned.core, none, reason)
   }
 }

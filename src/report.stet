@@ -1,9 +1,9 @@
 // The text that the technician reads. Slots are numbered from 1 here.
 import unicode
-import ./conditions { CoreRefusal, Refusal }
+import ./conditions { Refusal }
 import ./parallel { Split }
 import ./rating { Harmonics, Rating }
-import ./request { Core, Span, SpannedCore }
+import ./request { Core, Span }
 import ./spans { Row }
 import ./winding { Phase, Winding }
 
@@ -32,18 +32,15 @@ fn harmonics_text(harmonics: Harmonics) -> Text {
   }
 }
 
-fn heading(spanned: SpannedCore) -> Text {
-  "{spanned.core.slots} slots, {spanned.core.poles} poles, span {spanned.span}, "
-    + spanned.core.layers.with_noun("layer", "layers")
-}
-
-fn core_heading(core: Core) -> Text {
+fn heading(core: Core, span: Span?) -> Text {
   // with_noun would put a comma in 1998.
   slots = if core.slots == 1 { "1 slot" } else { "{core.slots} slots" }
-  "{slots}, {core.poles} poles, " + core.layers.with_noun("layer", "layers")
+  span_part = if span is some(given) { "span {given}, " } else { "" }
+  "{slots}, {core.poles} poles, {span_part}" + core.layers.with_noun("layer", "layers")
 }
 
-fn core_explanation(core: Core, refusal: CoreRefusal) -> Text {
+// Gives the condition, the numbers that fail it, and what can be done about that.
+fn explanation(core: Core, refusal: Refusal) -> Text {
   (slots, pairs) = (core.slots, core.pole_pairs())
   match refusal {
     :no_third_turn => """
@@ -51,26 +48,17 @@ fn core_explanation(core: Core, refusal: CoreRefusal) -> Text {
       {slots} is not divisible by 3 x gcd({slots}, {pairs}) = {3 * slots.gcd(pairs)}.
       The phases can't be a third of a turn apart, whatever the span or layers.
       """
-    :odd_slots => """
+    :odd_slot_count => """
       For one layer, the slot count has to be divisible by 2.
       {slots} is not divisible by 2.
       A slot would be left empty, whatever the span. Try two layers.
       """
-  }
-}
-
-// Gives the condition, the numbers that fail it, and what can be done about that.
-fn explanation(spanned: SpannedCore, refusal: Refusal) -> Text {
-  SpannedCore { core: Core { slots, .. }, span } = spanned
-  pairs = spanned.core.pole_pairs()
-  match refusal {
-    :any_span(reason) => core_explanation(spanned.core, reason)
-    :unpaired_slots => """
+    :unpaired_slots(span) => """
       For one layer, the slot count has to be divisible by 2 x gcd(slots, span).
       {slots} is not divisible by 2 x gcd({slots}, {span}) = {2 * slots.gcd(span)}.
       Coils of this span can't fill each slot just once. Try an odd span.
       """
-    :no_voltage => """
+    :no_voltage(span) => """
       Span x pole pairs must not be divisible by the slot count.
       {span} x {pairs} is divisible by {slots}.
       The two sides of each coil would cancel each other. Try another span.
@@ -78,12 +66,9 @@ fn explanation(spanned: SpannedCore, refusal: Refusal) -> Text {
   }
 }
 
-pub fn refused(spanned: SpannedCore, refusal: Refusal) -> Text {
-  "No balanced three-phase winding: {heading(spanned)}\n{explanation(spanned, refusal)}\n"
-}
-
-pub fn refused_core(core: Core, refusal: CoreRefusal) -> Text {
-  "No balanced three-phase winding: {core_heading(core)}\n{core_explanation(core, refusal)}\n"
+// `span` is the one that was typed, if any.
+pub fn refused(core: Core, span: Span?, refusal: Refusal) -> Text {
+  "No balanced three-phase winding: {heading(core, span)}\n{explanation(core, refusal)}\n"
 }
 
 // Returns the summary's line about the turns of wire, or nothing if none were asked for.
@@ -104,7 +89,7 @@ fn summary(winding: Winding) -> Text {
   repeats = if count == 1 { "once" } else { "{count} times" }
   caveat = if winding.turns_repeat() { "" } else { ", but not with the same turns of wire" }
   opening = """
-    Balanced three-phase winding: {heading(winding.spanned)}
+    Balanced three-phase winding: {heading(core, winding.spanned.span)}
     Coils: {3 * coils}, with {coils} in each phase
 
     """
@@ -247,12 +232,12 @@ fn span_table(core: Core, rows: [Row], chosen: Span) -> Text {
   claim any unicode.format_table(cells, _) returned text {
     cells.size > 0
       and cells[1..] == rows.map(span_cells)
-      and result == "Spans for {core_heading(core)}\n" + text + "Chosen: span {chosen}\n"
+      and result == "Spans for {heading(core, none)}\n" + text + "Chosen: span {chosen}\n"
   }
 
   var cells: List<List<Text>> = [["Span", "Factor", "Harmonics", "Paths"]]
   cells.append(rows.map(span_cells))
-  "Spans for {core_heading(core)}\n"
+  "Spans for {heading(core, none)}\n"
     + unicode.format_table(cells, [:right, :right, :right, :left])
     + "Chosen: span {chosen}\n"
 }

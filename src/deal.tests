@@ -1,11 +1,12 @@
 import math { tau }
+import ./layout
 import ./request { Core, SpannedCore }
 import ./samples { windable }
 import ./winding { Winding }
 import ./wiring { coil_voltages, phase_voltage, signed_starts }
 
 fn phase_a(slots: Int, poles: Int, span: Int, layers: Int) -> List<Int> {
-  signed_starts(first_phase(Pattern(Core { slots, poles, layers }.with_span(span))))
+  signed_starts(first_phase(Pattern.usual(Core { slots, poles, layers }.with_span(span))))
 }
 
 expect phase_a(36, 4, 7, 2) == [1, 2, 3, -10, -11, -12, 19, 20, 21, -28, -29, -30]
@@ -37,12 +38,12 @@ table Textbook | slots: Int | poles: Int | span: Int | layers: Int | factor: Str
 test "well-known windings have their usual winding factors" {
   row = each(Textbook.all)
   spanned = Core { slots: row.slots, poles: row.poles, layers: row.layers }.with_span(row.span)
-  expect winding_factor(Winding(spanned)).to_fixed(3) == row.factor
+  expect winding_factor(layout.choose(spanned)).to_fixed(3) == row.factor
 }
 
 test "a phase has a third of the coils, and none of them works against the first" {
   for spanned in windable(each(1..=16) * 3) {
-    coils = coil_voltages(Winding(spanned), :a)
+    coils = coil_voltages(layout.choose(spanned), :a)
     expect 6 * coils.size == spanned.core.slots * spanned.core.layers
     expect not coils[0].is_zero()
 
@@ -78,7 +79,7 @@ test "no other way to wind one layer has a higher voltage" {
   set_time_limit(120s)
   slots = each(1..=8) * 6
   for spanned in windable(slots).filter(spanned => spanned.core.layers == 1) {
-    winding = Winding(spanned)
+    winding = layout.choose(spanned)
     ours = winding_factor(winding) * F64(slots) / coil_voltages(winding, :a)[0].length()
     for axis in 0..2 * slots {
       expect best_single_layer_total(spanned, F64(axis) / F64(12 * slots)) < ours + 1e-9

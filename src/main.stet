@@ -5,6 +5,7 @@
 import cli
 import io
 import ./conditions
+import ./layout
 import ./report
 import ./request { Core, LayerCount, PoleCount, SlotCount, Span, TurnCount, has_enough_turns }
 import ./winding { Winding }
@@ -54,7 +55,7 @@ fn main() -> u8 {
         spanned = core.with_span(span)
         match conditions.refusal(spanned) {
           some(refusal) => exit_code == 1 and text == report.refused(core, span, refusal)
-          none => exit_code == 0 and text == report.layout(Winding(spanned))
+          none => exit_code == 0 and text == report.for_winding(layout.choose(spanned))
         }
       } else {
         match conditions.core_refusal(core) {
@@ -78,7 +79,7 @@ fn main() -> u8 {
 
   // Time and memory grow with the slot count, so no larger core than the shop's is ever laid out.
   // This follows from SlotCount, and stops that type from being widened unnoticed.
-  claim before Winding.new(spanned) { spanned.core.slots <= 2000 }
+  claim before Winding.new(pattern) { pattern.core().slots <= 2000 }
 
   claim never panics
 
@@ -100,5 +101,5 @@ fn main() -> u8 {
     return print(report.refused(core, given, refusal), 1)
   }
 
-  print(report.layout(Winding(spanned)), 0)
+  print(report.for_winding(layout.choose(spanned)), 0)
 }

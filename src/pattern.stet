@@ -63,7 +63,8 @@ fn single_layer_starts(spanned: SpannedCore) -> Starts {
   :slot_blocks(twos * (span / twos).gcd(places))
 }
 
-pub fn Pattern.new(spanned: SpannedCore) -> Pattern {
+// The usual layout. Of the patterns that fill the core, it has one with the highest voltage.
+pub fn Pattern.usual(spanned: SpannedCore) -> Pattern {
   require conditions.refusal(spanned) is none
   claim result.spanned == spanned
   claim never panics
@@ -74,9 +75,9 @@ pub fn Pattern.new(spanned: SpannedCore) -> Pattern {
   }
 }
 
-// One layer with an odd span can always be wound this way too. The report numbers these slots 1, 3,
-// 5 and so on.
-pub fn Pattern.every_other_slot(spanned: SpannedCore) -> Pattern {
+// One layer with an odd span can always be wound this way too. The slots are odd as the report
+// numbers them, so here they're 0, 2, 4 and so on.
+pub fn Pattern.odd_slots(spanned: SpannedCore) -> Pattern {
   require conditions.refusal(spanned) is none, spanned.core.layers == 1, spanned.span % 2 == 1
   claim result.spanned == spanned
   claim every slot: Size { result.starts_coil(slot) == (slot % 2 == 0) }

@@ -1,7 +1,7 @@
 import ./samples { windable }
 
 fn pattern(slots: Int, poles: Int, span: Int, layers: Int) -> Pattern {
-  Pattern(Core { slots, poles, layers }.with_span(span))
+  Pattern.usual(Core { slots, poles, layers }.with_span(span))
 }
 
 // Draws a slot as x if a coil starts in it.
@@ -14,7 +14,7 @@ expect pattern(12, 10, 1, 1).drawn() == "x.x.x.x.x.x."
 expect pattern(24, 4, 6, 1).drawn() == "xx..xx..xx..xx..xx..xx.."
 expect pattern(18, 2, 9, 1).drawn() == "xxx...xxx...xxx..."
 
-expect Pattern.every_other_slot(Core { slots: 18, poles: 2, layers: 1 }.with_span(9)).drawn()
+expect Pattern.odd_slots(Core { slots: 18, poles: 2, layers: 1 }.with_span(9)).drawn()
   == "x.x.x.x.x.x.x.x.x."
 
 expect pattern(36, 4, 7, 2).section_slots() == 18
@@ -28,7 +28,7 @@ expect pattern(12, 10, 1, 2).phase_shift() == 8
 test "the coils fill each slot, and the pattern repeats by sections and by phases" {
   slots = each(1..=24) * 3
   for spanned in windable(slots) {
-    found = Pattern(spanned)
+    found = Pattern.usual(spanned)
     (section, shift) = (found.section_slots(), found.phase_shift())
     expect section * found.section_count() == slots and spanned.core.angle(section) == 0
     for slot in 0..slots {

@@ -1,11 +1,11 @@
-import ./conditions
-import ./figures { WiredCoil, factor_in_thousandths, harmonics_in_hundredths }
+import ./figures { factor_in_thousandths, harmonics_in_hundredths }
+import ./layout
 import ./request { Core, SpannedCore }
 import ./samples { Draw, windable }
 import ./wiring { wired_coils }
 
 fn rated(slots: Int, poles: Int, span: Int, layers: Int) -> (Int, Int?) {
-  figures_of(Winding(Core { slots, poles, layers }.with_span(span)))
+  figures_of(layout.choose(Core { slots, poles, layers }.with_span(span)))
 }
 
 // Returns the factor and the harmonics as the model in figures.tests gives them.
@@ -54,7 +54,7 @@ test "a figure that's nearly halfway rounds to the nearer side" {
 }
 
 fn expect_as_defined(spanned: SpannedCore) {
-  winding = Winding(spanned)
+  winding = layout.choose(spanned)
   coils = Phase.all.flat_map(phase => wired_coils(winding, phase))
   (factor, harmonics) = figures_of(winding)
   expect (spanned, harmonics) == (spanned, harmonics_in_hundredths(spanned.core, coils))
@@ -71,40 +71,4 @@ test "both figures are as defined, for every request of up to 48 slots" {
 test "both figures are as defined, for a core of any size" (draw: Draw) {
   spanned = draw.windable(draw.many_slots(), draw.few_poles()) else return
   expect_as_defined(spanned)
-}
-
-// Starts a coil in every other slot, and gives each to the phase whose sixth of a turn it lies in.
-fn coils_in_odd_slots(spanned: SpannedCore) -> List<WiredCoil> {
-  List.filled_by(spanned.core.slots / 2, at => {
-    (start, end) = (2 * at, 2 * at + spanned.span)
-    sixth = 6 * (start * (spanned.core.poles / 2) % spanned.core.slots) / spanned.core.slots
-    (slot_in, slot_out) = if sixth % 2 == 0 { (start, end) } else { (end, start) }
-    WiredCoil { phase: 2 * sixth % 3, slot_in, slot_out }
-  })
-}
-
-// Whether that layout has this factor, with lower harmonics.
-fn odd_slots_beat(spanned: SpannedCore, factor: Int, harmonics: Int?) -> Bool {
-  coils = coils_in_odd_slots(spanned)
-  theirs = harmonics_in_hundredths(spanned.core, coils) else return false
-  factor_in_thousandths(spanned.core, coils, 0) == factor and theirs < (harmonics else 100_000)
-}
-
-fn expect_no_needless_harmonics(spanned: SpannedCore) {
-  (factor, harmonics) = figures_of(Winding(spanned))
-  expect (spanned, odd_slots_beat(spanned, factor, harmonics)) == (spanned, false)
-}
-
-test "a coil in every odd slot never has the same factor with lower harmonics, up to 72 slots" {
-  for spanned in windable(each(1..=12) * 6) {
-    if spanned.core.layers == 1 and spanned.span % 2 == 1 { expect_no_needless_harmonics(spanned) }
-  }
-}
-
-test "a coil in every odd slot never has the same factor with lower harmonics, in any core" (
-  draw: Draw,
-) {
-  slots = draw.many_slots(step: 6)
-  spanned = Core { slots, poles: draw.few_poles(), layers: 1 }.with_span(draw.odd_span(slots))
-  if conditions.refusal(spanned) is none { expect_no_needless_harmonics(spanned) }
 }

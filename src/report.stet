@@ -1,6 +1,7 @@
 // The text that the technician reads. Slots are numbered from 1 here.
 import unicode
 import ./conditions { Refusal }
+import ./layout
 import ./parallel { Split }
 import ./rating { Harmonics, Rating }
 import ./request { Core, Span }
@@ -209,7 +210,7 @@ fn ruled_out_line(winding: Winding) -> Text {
   "Ruled out by the turns of wire: {paths} (the number of paths has to divide {turns})\n"
 }
 
-pub fn layout(winding: Winding) -> Text {
+pub fn for_winding(winding: Winding) -> Text {
   claim result.contains(parallel_table(winding) + ruled_out_line(winding))
   claim never panics
   claim terminates
@@ -249,12 +250,13 @@ pub fn comparison(core: Core) -> Text {
   // The report under the table is exactly the one for typing the chosen span.
   spec compared = spans.compare(core)
   spec best = spans.choose(compared)
-  claim result == span_table(core, compared, best) + "\n" + layout(Winding(core.with_span(best)))
+  claim result
+    == span_table(core, compared, best) + "\n" + for_winding(layout.choose(core.with_span(best)))
 
   claim never panics
   claim terminates
 
   rows = spans.compare(core)
   chosen = spans.choose(rows)
-  span_table(core, rows, chosen) + "\n" + layout(Winding(core.with_span(chosen)))
+  span_table(core, rows, chosen) + "\n" + for_winding(layout.choose(core.with_span(chosen)))
 }

@@ -113,7 +113,7 @@ fn expect_no_path_unmentioned(spanned: SpannedCore, report: Str) {
   var expected = List<Text>()
   if spanned.core.turns is some(turns) {
     offered = offered_paths(report)
-    without_turns = offered_paths(layout(Winding(with_turns(spanned, none))))
+    without_turns = offered_paths(for_winding(layout.choose(with_turns(spanned, none))))
     lost = without_turns.filter(paths => not offered.has(paths)).map(paths => "{paths}").join(", ")
     reason = "the number of paths has to divide {turns}"
     if lost != "" {
@@ -236,7 +236,7 @@ fn expect_numbered_in_order(core: Core, coils: [PrintedCoil]) {
 }
 
 fn expect_report_keeps_rules(spanned: SpannedCore) {
-  report = layout(Winding(spanned))
+  report = for_winding(layout.choose(spanned))
   coils = printed_coils(report)
   groups = printed_groups(report)
   slots = paragraph(report, "Slots")
@@ -308,7 +308,7 @@ test "a core of any size has its turns shared, and only the paths that they allo
   // The core has no more coils in a phase than there are turns.
   slots = draw.slots_up_to(min(1998, 6 * turns / draw.layers))
   spanned = draw.windable(slots, draw.poles(), turns) else return
-  report = layout(Winding(spanned))
+  report = for_winding(layout.choose(spanned))
   coils = printed_coils(report)
   expect_turns_shared(spanned.core, coils)
   expect_true_summary(spanned, coils, report)
@@ -322,10 +322,10 @@ test "every number of paths that any allowed core can have is printed" {
   coils = each(1..=2000 * layers / 6)
   spanned = Core { slots: 6 * coils / layers, poles: 2 * coils, layers }.with_span(1)
   expect possible_paths(spanned).last() == coils
-  expect_every_path_count(spanned, printed_groups(layout(Winding(spanned))))
+  expect_every_path_count(spanned, printed_groups(for_winding(layout.choose(spanned))))
 }
 
 test "every number of paths is printed, for a core of any size, span and pole count" (draw: Draw) {
   spanned = draw.windable(draw.many_slots(), draw.poles()) else return
-  expect_every_path_count(spanned, printed_groups(layout(Winding(spanned))))
+  expect_every_path_count(spanned, printed_groups(for_winding(layout.choose(spanned))))
 }

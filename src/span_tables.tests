@@ -1,9 +1,9 @@
 // These tests check the printed table of spans against each span's own report.
 import ./conditions
+import ./layout
 import ./printed { digits, number, offered_paths, paragraph }
-import ./report { comparison, layout }
+import ./report { comparison, for_winding }
 import ./request { Core }
-import ./winding { Winding }
 
 // Returns the cells that a span's row should have, taken from the text of its own report.
 fn cells_from_report(span: Int, report: Str) -> List<Text> {
@@ -38,7 +38,7 @@ fn expect_true_comparison(core: Core) {
     if is_longer and expected.any(row => digits(row[1]) >= 850) { break }
     spanned = Core { slots, poles, layers, turns }.with_span(span)
     if conditions.refusal(spanned) is none {
-      expected.push(cells_from_report(span, layout(Winding(spanned))))
+      expected.push(cells_from_report(span, for_winding(layout.choose(spanned))))
     }
   }
 
@@ -52,7 +52,7 @@ fn expect_true_comparison(core: Core) {
 
   expect (core, rows) == (core, expected)
   expect (core, "{lines[lines.size - 1]}") == (core, "Chosen: span {span}")
-  expect report == layout(Winding(Core { slots, poles, layers, turns }.with_span(span)))
+  expect report == for_winding(layout.choose(Core { slots, poles, layers, turns }.with_span(span)))
 }
 
 test "each row matches its span's report, and the choice follows the rules, up to 72 slots" {

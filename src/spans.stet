@@ -1,5 +1,6 @@
 // Compares a core's spans, and chooses one.
 import ./conditions
+import ./layout
 import ./parallel
 import ./rating { Rating, are_lower }
 import ./request { Core, Span }
@@ -52,7 +53,7 @@ pub fn compare(core: Core) -> List<Row> {
 
   // Each row is for the winding that its span would get if it were typed.
   claim every row in result {
-    is_windable(core, row.span) and row == row_for(Winding(core.with_span(row.span)))
+    is_windable(core, row.span) and row == row_for(layout.choose(core.with_span(row.span)))
   }
 
   claim never panics
@@ -62,14 +63,14 @@ pub fn compare(core: Core) -> List<Row> {
   var rows = List<Row>()
   for span in 1..core.slots {
     invariant every row in rows { row.span < span and is_compared(core, rows, row.span) }
-    invariant every row in rows { row == row_for(Winding(core.with_span(row.span))) }
+    invariant every row in rows { row == row_for(layout.choose(core.with_span(row.span))) }
     invariant every shorter in 1..span {
       if is_windable(core, shorter) { rows.any(row => row.span == shorter) }
     }
 
     if span > full_pitch and rows.any(row => row.rating.factor >= good_factor) { break }
     spanned = core.with_span(span)
-    if conditions.refusal(spanned) is none { rows.push(row_for(Winding(spanned))) }
+    if conditions.refusal(spanned) is none { rows.push(row_for(layout.choose(spanned))) }
   }
 
   rows

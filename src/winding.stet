@@ -6,11 +6,9 @@ import ./balance {
   starts_in,
 }
 import ./coil { Coil, pull_together }
-import ./conditions
 import ./deal
 import ./divisors { divides, step_back }
 import ./pattern { Pattern, starts_fill_slots, starts_repeat }
-import ./rating { Rating, are_lower, rate }
 import ./request { Core, SpannedCore }
 import ./wire
 
@@ -104,7 +102,7 @@ fn next_phase(core: Core, coils: [Coil], shift: Size) -> List<Coil> {
 }
 
 // Starts a coil in each of the pattern's slots, and deals the coils to the phases.
-fn wind(pattern: Pattern) -> Winding {
+pub fn Winding.new(pattern: Pattern) -> Winding {
   claim result.spanned == pattern.spanned
   claim never panics
   claim terminates
@@ -126,37 +124,6 @@ fn wind(pattern: Pattern) -> Winding {
 
   coil_turns = core.turns.map(turns => wire.share(turns, a.size))
   Winding { spanned: pattern.spanned, section_count: pattern.section_count(), coil_turns, a, b, c }
-}
-
-spec fn improves_on(one: Rating, other: Rating) -> Bool {
-  one.factor == other.factor and are_lower(one.harmonics, other.harmonics)
-}
-
-pub fn Winding.new(spanned: SpannedCore) -> Winding {
-  require conditions.refusal(spanned) is none
-  claim result.spanned == spanned
-
-  // With one layer and an odd span, a coil in every other slot wouldn't be an improvement.
-  claim if spanned.core.layers == 1 and spanned.span % 2 == 1 {
-    not improves_on(rate(wind(Pattern.every_other_slot(spanned))), rate(result))
-  }
-
-  // The usual pattern is only given up for a winding that improves on it.
-  spec plain = wind(Pattern(spanned))
-  claim result == plain or improves_on(rate(result), rate(plain))
-
-  // Every request that meets the conditions gets a winding.
-  claim never panics
-  claim terminates
-
-  usual = wind(Pattern(spanned))
-  if spanned.core.layers == 2 or spanned.span % 2 == 0 { return usual }
-
-  // The usual pattern has the highest voltage, but this one may match it with lower harmonics.
-  other = wind(Pattern.every_other_slot(spanned))
-  (before, after) = (rate(usual), rate(other))
-  is_better = after.factor == before.factor and after.harmonics.rank() < before.harmonics.rank()
-  if is_better { other } else { usual }
 }
 
 pub fn Winding.core(self) -> Core { @spanned.core }

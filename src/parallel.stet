@@ -8,6 +8,10 @@ import ./winding { Phase, Winding }
 // A phase's coils are cut, in order, into `groups` runs of `coils_per_group`.
 pub data Split { groups: Int, coils_per_group: Int } where groups >= 1
 
+// The splits that the coils' layout allows, from the fewest groups to the most. The first that's
+// offered has all the coils in series. Those that are ruled out have unequal turns of wire.
+pub data Splits { offered: List<Split>, ruled_out: List<Split> }
+
 // The groups use all the coils, and each is the first group moved around the core by an equal
 // share of it, with the same voltage in each coil. Equal voltages aren't enough: a group that
 // lay differently would have another inductance, and wouldn't take its share of the load.
@@ -47,18 +51,6 @@ spec fn are_wound_alike(winding: Winding, split: Split) -> Bool {
   }
 }
 
-fn can_split_turns(winding: Winding, split: Split) -> Bool {
-  require split.coils_per_group > 0
-  claim result == are_wound_alike(winding, split)
-
-  shares = winding.coil_turns else return true
-  for at, turns in shares {
-    if turns != shares[at % split.coils_per_group] { return false }
-  }
-
-  true
-}
-
 spec fn lie_alike(winding: Winding, split: Split) -> Bool {
   every phase in Phase.all { are_identical(winding.core(), winding.coils(phase), split) }
 }
@@ -67,65 +59,46 @@ spec fn is_safe(winding: Winding, split: Split) -> Bool {
   are_wound_alike(winding, split) and lie_alike(winding, split)
 }
 
-// Returns the splits that would be safe if every coil had the same turns of wire.
-fn splits_by_layout(winding: Winding) -> List<Split> {
-  claim every split in result { split.coils_per_group > 0 and lie_alike(winding, split) }
-  claim every groups in 1..=winding.coils(:a).size {
-    split = Split { groups, coils_per_group: winding.coils(:a).size / groups }
-    if lie_alike(winding, split) { result.has(split) }
-  }
-
-  claim every at in 1..result.size { result[at - 1].groups < result[at].groups }
-  claim never panics
-
-  coil_count = winding.coils(:a).size
-  var found = List<Split>()
-  for groups in 1..=coil_count {
-    split = Split { groups, coils_per_group: coil_count / groups }
-    if Phase.all.all(phase => can_split(winding.core(), winding.coils(phase), split)) {
-      found.push(split)
-    }
-  }
-
-  found
+// Each number of groups comes once, and the fewest come first.
+spec fn are_in_order(splits: [Split]) -> Bool {
+  every at in 1..splits.size { splits[at - 1].groups < splits[at].groups }
 }
 
-// Returns the splits from the fewest groups to the most. The first has all the coils in series.
-pub fn splits(winding: Winding) -> List<Split> {
+pub fn splits(winding: Winding) -> Splits {
   // Only electrically identical groups are offered in parallel.
-  claim every split in result { is_safe(winding, split) }
+  claim every split in result.offered { is_safe(winding, split) }
 
   // No such split is left out.
   claim every groups in 1..=winding.coils(:a).size {
     split = Split { groups, coils_per_group: winding.coils(:a).size / groups }
-    if is_safe(winding, split) { result.has(split) }
+    if is_safe(winding, split) { result.offered.has(split) }
   }
 
-  // Each number of groups comes once, and the fewest come first.
-  claim every at in 1..result.size { result[at - 1].groups < result[at].groups }
-
-  claim never panics
-
-  splits_by_layout(winding).filter(split => can_split_turns(winding, split))
-}
-
-// Returns the splits that only the turns of wire make unsafe, from the fewest groups to the most.
-pub fn ruled_out(winding: Winding) -> List<Split> {
   // Each split that the layout allows is either offered or ruled out, and never both.
   claim every groups in 1..=winding.coils(:a).size {
     split = Split { groups, coils_per_group: winding.coils(:a).size / groups }
-    if lie_alike(winding, split) { result.has(split) != splits(winding).has(split) }
+    if lie_alike(winding, split) { result.ruled_out.has(split) != result.offered.has(split) }
   }
 
   // The turns aren't blamed for any other.
-  claim every split in result {
+  claim every split in result.ruled_out {
     lie_alike(winding, split) and not are_wound_alike(winding, split)
   }
 
-  claim every at in 1..result.size { result[at - 1].groups < result[at].groups }
+  claim are_in_order(result.offered) and are_in_order(result.ruled_out)
   claim never panics
 
-  splits_by_layout(winding).filter(split => not can_split_turns(winding, split))
+  coil_count = winding.coils(:a).size
+  var offered = List<Split>(), ruled_out = List<Split>()
+  for groups in 1..=coil_count {
+    split = Split { groups, coils_per_group: coil_count / groups }
+    if Phase.all.all(phase => can_split(winding.core(), winding.coils(phase), split)) {
+      proof equal_groups_divide_turns(winding, split)
+      if winding.turns_repeat(groups) { offered.push(split) } else { ruled_out.push(split) }
+    }
+  }
+
+  Splits { offered, ruled_out }
 }
 
 // The turns rule a split out just if they can't be divided equally among its groups.

@@ -88,7 +88,7 @@ fn summary(winding: Winding) -> Text {
   count = winding.section_count
   section = "{core.slots / count} slots and {core.poles / count} poles"
   repeats = if count == 1 { "once" } else { "{count} times" }
-  caveat = if winding.turns_repeat() { "" } else { ", but not with the same turns of wire" }
+  caveat = if winding.turns_repeat(count) { "" } else { ", but not with the same turns of wire" }
   opening = """
     Balanced three-phase winding: {heading(core, winding.spanned.span)}
     Coils: {3 * coils}, with {coils} in each phase
@@ -176,14 +176,13 @@ spec fn rows_for(splits: [Split]) -> [List<Text>] {
   ])
 }
 
-fn parallel_table(winding: Winding) -> Text {
-  // Below its heading, the table has every split that was found.
+fn parallel_table(splits: [Split]) -> Text {
+  // Below its heading, the table has every split.
   claim any unicode.format_table(rows, _) returned text {
-    rows.size > 0 and rows[1..] == rows_for(parallel.splits(winding)) and result.ends_with(text)
+    rows.size > 0 and rows[1..] == rows_for(splits) and result.ends_with(text)
   }
 
   var rows: List<List<Text>> = [["Paths", "Groups"]]
-  splits = parallel.splits(winding)
   for at, split in splits {
     invariant rows.size > 0 and rows[1..] == rows_for(splits[..at])
 
@@ -200,22 +199,28 @@ fn parallel_table(winding: Winding) -> Text {
 }
 
 // Returns the line that follows the parallel groups, or nothing if the turns take no paths away.
-fn ruled_out_line(winding: Winding) -> Text {
-  claim result.is_empty() == parallel.ruled_out(winding).is_empty()
+fn ruled_out_line(core: Core, ruled_out: [Split]) -> Text {
+  proved require core.turns is not none or ruled_out.is_empty()
+  claim result.is_empty() == ruled_out.is_empty()
 
-  turns = winding.core().turns else return ""
-  lost = parallel.ruled_out(winding)
-  if lost.is_empty() { return "" }
-  paths = lost.map(split => "{split.groups}").join(", ")
+  if ruled_out.is_empty() { return "" }
+  turns = core.turns else panic("only turns of wire rule a split out")
+  paths = ruled_out.map(split => "{split.groups}").join(", ")
   "Ruled out by the turns of wire: {paths} (the number of paths has to divide {turns})\n"
 }
 
 pub fn for_winding(winding: Winding) -> Text {
-  claim result.contains(parallel_table(winding) + ruled_out_line(winding))
+  // The report has every split that was found.
+  spec found = parallel.splits(winding)
+  claim result.contains(
+    parallel_table(found.offered) + ruled_out_line(winding.core(), found.ruled_out)
+  )
+
   claim never panics
   claim terminates
 
-  groups = parallel_table(winding) + ruled_out_line(winding)
+  splits = parallel.splits(winding)
+  groups = parallel_table(splits.offered) + ruled_out_line(winding.core(), splits.ruled_out)
   [summary(winding), coil_table(winding), groups, slot_table(winding)].join("\n")
 }
 

@@ -11,14 +11,14 @@ pub data Row { span: Span, rating: Rating, paths: List<Int> }
 
 pub fn row_for(winding: Winding) -> Row {
   claim result.span == winding.spanned.span and result.rating == rating.rate(winding)
-  claim result.paths == parallel.splits(winding).map(split => split.groups)
+  claim result.paths == parallel.splits(winding).offered.map(split => split.groups)
   claim never panics
   claim terminates
 
   Row {
     span: winding.spanned.span,
     rating: rating.rate(winding),
-    paths: parallel.splits(winding).map(split => split.groups),
+    paths: parallel.splits(winding).offered.map(split => split.groups),
   }
 }
 

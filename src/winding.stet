@@ -137,11 +137,14 @@ pub fn Winding.coils(self, phase: Phase) -> [Coil] {
   }
 }
 
-// Whether each coil has the same turns of wire as its twins in the other sections. The spare turns
-// are spread evenly, so it does just if they divide among the sections, as with groups in parallel.
-pub fn Winding.turns_repeat(self) -> Bool {
+// Whether a phase's coils, cut into this many equal runs, have the same turns of wire in each run,
+// coil for coil. The spare turns are spread evenly, so they do just if the runs divide the turns,
+// as `equal_groups_divide_turns` proves in parallel.stet.
+pub fn Winding.turns_repeat(self, runs: Int) -> Bool {
+  require runs >= 1
+
   turns = @core().turns else return true
-  turns % @section_count == 0
+  turns % runs == 0
 }
 
 // Each winding is balanced in the very sense that a refusal rules out.

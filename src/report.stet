@@ -4,7 +4,7 @@ import ./conditions { Refusal }
 import ./layout
 import ./parallel { Split }
 import ./rating { Harmonics, Rating }
-import ./request { Core, Span }
+import ./request { Core, Span, SpannedCore }
 import ./spans { Row }
 import ./winding { Phase, Winding }
 
@@ -72,35 +72,40 @@ pub fn refused(core: Core, span: Span?, refusal: Refusal) -> Text {
   "No balanced three-phase winding: {heading(core, span)}\n{explanation(core, refusal)}\n"
 }
 
-// Returns the summary's line about the turns of wire, or nothing if none were asked for.
-fn turns_line(winding: Winding) -> Text {
-  shares = winding.coil_turns else return ""
+fn turns_line(shares: [Int]) -> Text {
   (some(fewest), some(most)) = (shares.min(), shares.max()) else panic("a phase has a coil")
   in_coil = if fewest == most { "{most}" } else { "{fewest} or {most}" }
-  "Turns of wire: {shares.sum()} in each phase, with {in_coil} in each coil\n"
+  "Turns of wire: {shares.sum()} in each phase, with {in_coil} in each coil"
 }
 
-fn summary(winding: Winding) -> Text {
-  core = winding.core()
-  coils = winding.coils(:a).size
-  pitch = fraction(i128(winding.spanned.span) * core.pole_pairs(), core.slots)
+fn span_line(spanned: SpannedCore) -> Text {
+  SpannedCore { core, span } = spanned
+  pitch = fraction(i128(span) * core.pole_pairs(), core.slots)
+  "Span: slot 1 to slot {span + 1}, or {pitch} of an electrical turn (full pitch is 1/2)"
+}
+
+fn figures_line(winding: Winding) -> Text {
   Rating { factor, harmonics } = rating.rate(winding)
-  count = winding.section_count
+  "Winding factor: {factor_text(factor)}, with harmonics of {harmonics_text(harmonics)}"
+}
+
+fn section_line(winding: Winding) -> Text {
+  (core, count) = (winding.core(), winding.section_count)
   section = "{core.slots / count} slots and {core.poles / count} poles"
   repeats = if count == 1 { "once" } else { "{count} times" }
   caveat = if winding.turns_repeat(count) { "" } else { ", but not with the same turns of wire" }
-  opening = """
-    Balanced three-phase winding: {heading(core, winding.spanned.span)}
-    Coils: {3 * coils}, with {coils} in each phase
+  "Repeating section: {section}, {repeats} around the core{caveat}"
+}
 
-    """
-
-  opening + turns_line(winding) + """
-    Span: slot 1 to slot {winding.spanned.span + 1}, or {pitch} of an electrical turn (full pitch is 1/2)
-    Winding factor: {factor_text(factor)}, with harmonics of {harmonics_text(harmonics)}
-    Repeating section: {section}, {repeats} around the core{caveat}
-
-    """
+fn summary(winding: Winding) -> Text {
+  coils = winding.coils(:a).size
+  var lines: List<Text> = [
+    "Balanced three-phase winding: {heading(winding.core(), winding.spanned.span)}",
+    "Coils: {3 * coils}, with {coils} in each phase",
+  ]
+  if winding.coil_turns is some(shares) { lines.push(turns_line(shares)) }
+  lines.append([span_line(winding.spanned), figures_line(winding), section_line(winding)])
+  lines.join("\n") + "\n"
 }
 
 fn coil_name(phase: Phase, position: Int) -> Text { "{phase.letter}{position + 1}" }

@@ -206,7 +206,7 @@ coil is left empty. Fewer is a mistake in the command line, even for a core that
   under the table is exactly the one for typing that span.
 
 src/balance.stet defines the words that these claims use, and the longer arguments are in
-src/proofs/. Each run also counts the coil sides in every slot, though that check is proved to pass.
+src/proofs/.
 
 **Where the proofs stop:**
 - Reading the command line is only tested.

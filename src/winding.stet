@@ -75,24 +75,6 @@ pub type Winding {
     every k in 1..=shares.size { shares[..k].sum() == (k * turns).ceil_div(shares.size) }
   }
 
-fn fills_every_slot(spanned: SpannedCore, coils: [Coil]) -> Bool {
-  proved require are_on_core(spanned.core, coils)
-  claim result == fill_core(spanned, coils)
-  claim never panics
-
-  var sides = List.filled(spanned.core.slots, 0)
-  for at, coil in coils {
-    invariant every slot in 0..spanned.core.slots {
-      sides[slot] == sides_in(spanned, coils[..at], slot)
-    }
-
-    sides[coil.start] += 1
-    sides[coil.end(spanned)] += 1
-  }
-
-  sides.all(count => count == spanned.core.layers)
-}
-
 fn next_phase(core: Core, coils: [Coil], shift: Size) -> List<Coil> {
   proved require 3 * core.angle(shift) == core.slots
   claim is_third_after(core, result, coils)
@@ -119,8 +101,6 @@ pub fn Winding.new(pattern: Pattern) -> Winding {
     phases_repeat_alike(core, b, a, shift, pattern.section_slots())
     phases_repeat_alike(core, c, b, shift, pattern.section_slots())
   }
-
-  if not fills_every_slot(pattern.spanned, a + b + c) { panic("the three phases fill every slot") }
 
   coil_turns = core.turns.map(turns => wire.share(turns, a.size))
   Winding { spanned: pattern.spanned, section_count: pattern.section_count(), coil_turns, a, b, c }

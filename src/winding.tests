@@ -9,6 +9,16 @@ test "lays out the usual winding for 12 slots and 10 poles" {
   expect signed_starts(winding.coils(:c)) == [5, -6, -11, 12]
 }
 
+fn fills_every_slot(spanned: SpannedCore, coils: [Coil]) -> Bool {
+  var sides = List.filled(spanned.core.slots, 0)
+  for coil in coils {
+    sides[coil.start] += 1
+    sides[coil.end(spanned)] += 1
+  }
+
+  sides.all(count => count == spanned.core.layers)
+}
+
 test "the check of the slots rejects a missing coil, a spare one and a misplaced one" {
   spanned = Core { slots: 6, poles: 2, layers: 1 }.with_span(3)
   (starts, is_filled) = each(
@@ -21,22 +31,26 @@ test "the check of the slots rejects a missing coil, a spare one and a misplaced
     == is_filled
 }
 
-fn expect_balanced(spanned: SpannedCore) {
+fn expect_filled_and_balanced(spanned: SpannedCore) {
   winding = layout.choose(spanned)
+  expect fills_every_slot(spanned, Phase.all.flat_map(phase => copy winding.coils(phase)))
+
   a = phase_voltage(winding, :a)
   expect not a.is_zero()
   expect phase_voltage(winding, :b).minus(a.turned(1.0 / 3.0)).is_zero()
   expect phase_voltage(winding, :c).minus(a.turned(2.0 / 3.0)).is_zero()
 }
 
-test "each request that isn't refused gets three equal voltages, a third of a turn apart" {
+test "each winding up to 96 slots fills them, with three equal voltages a third of a turn apart" {
   set_time_limit(120s)
-  for spanned in windable(each(1..=32) * 3) { expect_balanced(spanned) }
+  for spanned in windable(each(1..=32) * 3) { expect_filled_and_balanced(spanned) }
 }
 
-test "a large core gets three equal voltages, a third of a turn apart" (draw: Draw) {
+test "a large winding fills its slots, with three equal voltages a third of a turn apart" (
+  draw: Draw,
+) {
   spanned = draw.windable(draw.slots_up_to(1998, step: 6), draw.few_poles()) else return
-  expect_balanced(spanned)
+  expect_filled_and_balanced(spanned)
 }
 
 test "a winding has turns in its coils only if they were asked for" {

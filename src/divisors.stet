@@ -1,4 +1,7 @@
 // Facts about divisors and remainders, for the other modules' proofs. Nothing here runs.
+//
+// A proof's numbers have no limit, so those that go to `gcd` or `trailing_zeros` are required to
+// fit in an Int.
 
 pub spec fn divides(divisor: Int, number: Int) -> Bool { divisor > 0 and number % divisor == 0 }
 
@@ -83,7 +86,7 @@ pub proof fn gcd_leaves_no_common_factor(a: Int, b: Int, factor: Int) {
 pub spec fn even_part(number: Int) -> Int {
   opaque
 
-  require 1 <= number <= 1 << 48
+  require 1 <= number <= Int.max_value()
   claim divides(result, number) and number / result % 2 == 1
 
   1 << number.trailing_zeros()

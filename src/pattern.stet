@@ -96,7 +96,7 @@ pub fn Pattern.starts_coil(self, slot: Size) -> Bool {
 
 // A slot gets one side from each coil that starts there, and one from each that starts a span back.
 pub proof fn starts_fill_slots(pattern: Pattern, slot: Size) {
-  require slot <= 1 << 55
+  require slot + pattern.spanned.span <= Size.largest()  // `starts_coil` takes a Size.
   claim Int(pattern.starts_coil(slot)) + Int(pattern.starts_coil(slot + pattern.spanned.span))
     == pattern.core().layers
 

@@ -59,7 +59,7 @@ pub fn compare(core: Core) -> List<Row> {
   claim never panics
   claim terminates
 
-  full_pitch = core.slots.ceil_div(core.poles)
+  pitch_rounded_up = core.slots.ceil_div(core.poles)
   var rows = List<Row>()
   for span in 1..core.slots {
     invariant every row in rows { row.span < span and is_compared(core, rows, row.span) }
@@ -68,7 +68,7 @@ pub fn compare(core: Core) -> List<Row> {
       if is_windable(core, shorter) { rows.any(row => row.span == shorter) }
     }
 
-    if span > full_pitch and rows.any(row => row.rating.factor >= good_factor) { break }
+    if span > pitch_rounded_up and rows.any(row => row.rating.factor >= good_factor) { break }
     spanned = core.with_span(span)
     if conditions.refusal(spanned) is none { rows.push(row_for(layout.choose(spanned))) }
   }

@@ -1,4 +1,7 @@
 // Why a pattern fills every slot, repeats, and has a phase shift.
+//
+// A proof's numbers have no limit, so a lemma that uses `gcd` or `trailing_zeros` has to require
+// that they fit in an Int.
 part of pattern
 
 // A span is an odd number of blocks, and the blocks pair off.
@@ -16,7 +19,7 @@ spec fn suits(spanned: SpannedCore, starts: Starts) -> Bool {
 }
 
 proof fn belt_blocks_suit(span: Int, places: Int) {
-  require 1 <= span <= 1 << 48, 1 <= places <= 1 << 48
+  require 1 <= span <= Int.max_value(), 1 <= places <= Int.max_value()
 
   spec width = span.gcd(places)
 
@@ -29,7 +32,7 @@ proof fn belt_blocks_suit(span: Int, places: Int) {
 }
 
 proof fn slot_blocks_suit(slots: Int, span: Int, odd: Int) {
-  require 1 <= span < slots <= 1 << 48, divides(2 * slots.gcd(span), slots)
+  require 1 <= span < slots <= Int.max_value(), divides(2 * slots.gcd(span), slots)
   require divides(odd, span / even_part(span)), divides(odd, slots)
 
   spec width = even_part(span) * odd
@@ -41,7 +44,7 @@ proof fn slot_blocks_suit(slots: Int, span: Int, odd: Int) {
 
 // If the slots pair off, they have more factors of two than the span has.
 proof fn doubling_divides(slots: Int, span: Int, base: Int, times: Int) {
-  require 1 <= span < slots <= 1 << 48, divides(2 * slots.gcd(span), slots)
+  require 1 <= span < slots <= Int.max_value(), divides(2 * slots.gcd(span), slots)
   require times >= 0, divides(base, slots), divides((1 << times) * base, span)
   claim divides(2 * ((1 << times) * base), slots)
   decreases times
@@ -122,7 +125,9 @@ proof fn places_repeat(core: Core, slot: Size, other: Size) {
 
 // If the first condition holds, 3 doesn't divide `place_step`.
 proof fn spacing_has_a_spare_three(slots: Int, pairs: Int) {
-  require 1 <= slots <= 1 << 48, 1 <= pairs <= Int.max_value(), divides(3 * slots.gcd(pairs), slots)
+  require 1 <= 6 * slots <= Int.max_value(),
+    1 <= pairs <= Int.max_value(),
+    divides(3 * slots.gcd(pairs), slots)
   claim not divides(3, 6 * (pairs % slots) / slots.gcd(6 * (pairs % slots)))
 
   common = slots.gcd(pairs)
@@ -227,7 +232,7 @@ proof fn whole_turns_keep_places(core: Core, distance: Size) {
 
 // The section is the least common multiple of the period, and of the slots that angles repeat in.
 proof fn section_divides(slots: Int, pairs: Int, period: Int, distance: Int) {
-  require 1 <= slots <= 1 << 48, 1 <= pairs <= Int.max_value()
+  require 1 <= slots <= Int.max_value(), 1 <= pairs <= Int.max_value()
   require divides(period, slots), divides(period, distance), divides(slots, distance * pairs)
   claim divides(slots / slots.gcd(pairs).gcd(slots / period), distance)
 

@@ -55,12 +55,15 @@ fn main() -> u8 {
         spanned = core.with_span(span)
         match conditions.refusal(spanned) {
           some(refusal) => exit_code == 1 and text == report.refused(core, span, refusal)
-          none => exit_code == 0 and text == report.for_winding(layout.choose(spanned))
+          none => exit_code == 0 and any layout.choose(asked) returned winding {
+            asked == spanned and text == report.for_winding(winding)
+          }
         }
       } else {
         match conditions.core_refusal(core) {
           some(refusal) => exit_code == 1 and text == report.refused(core, none, refusal)
-          none => exit_code == 0 and text == report.comparison(core)
+          none => exit_code == 0
+            and any report.comparison(asked) returned written { asked == core and text == written }
         }
       }
     }

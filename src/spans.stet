@@ -70,7 +70,10 @@ pub fn compare(core: Core) -> List<Row> {
 
     if span > pitch_rounded_up and rows.any(row => row.rating.factor >= good_factor) { break }
     spanned = core.with_span(span)
-    if conditions.refusal(spanned) is none { rows.push(row_for(layout.choose(spanned))) }
+    if conditions.refusal(spanned) is none {
+      prove is_compared(core, rows, span)
+      rows.push(row_for(layout.choose(spanned)))
+    }
   }
 
   rows

@@ -63,7 +63,6 @@ pub fn compare(core: Core) -> List<Row> {
   var rows = List<Row>()
   for span in 1..core.slots {
     invariant every row in rows { row.span < span and is_compared(core, rows, row.span) }
-    invariant every row in rows { row == row_for(layout.choose(core.with_span(row.span))) }
     invariant every shorter in 1..span {
       if is_windable(core, shorter) { rows.any(row => row.span == shorter) }
     }

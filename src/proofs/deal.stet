@@ -132,6 +132,8 @@ proof fn one_of_three_faces_first_belt(core: Core, slot: Int, shift: Int) {
   next = (slot + shift) % core.slots
   divisors.multiples_add(slot, shift, core.poles / 2, core.slots)
   divisors.multiples_add(next, shift, core.poles / 2, core.slots)
+
+  // Each shift adds a third of a turn, which passes a whole turn at most once.
   divisors.wraps_once(slot * (core.poles / 2) % core.slots, core.slots / 3, core.slots)
   divisors.wraps_once(next * (core.poles / 2) % core.slots, core.slots / 3, core.slots)
 }

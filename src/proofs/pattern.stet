@@ -134,9 +134,9 @@ proof fn spacing_has_a_spare_three(slots: Int, pairs: Int) {
   angle = pairs % slots
   spacing = slots.gcd(6 * angle)
   divisors.common_factor_cancels(common, 2 * angle, 3)  // So 3 * common divides 6 * angle.
-  divisors.divides_gcd_multiple(3 * common, slots, 6 * angle, 1)
+  divisors.divides_gcd_multiple(3 * common, slots, 6 * angle, 1)  // So it divides the spacing.
   if divides(3, 6 * angle / spacing) {
-    prove divides(spacing, 2 * angle)
+    prove divides(spacing, 2 * angle)  // The 3 cancels.
     divisors.divides_gcd_multiple(spacing, slots, pairs, 2)
     divisors.divides_in_turn(3 * common, spacing, 2 * common)  // Then 3 would divide 2.
   }

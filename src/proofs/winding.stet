@@ -86,5 +86,6 @@ proof fn phases_repeat_alike(
     later == earlier.map(coil => coil.moved(core, shift))
   claim repeat_after(core, later, distance) == repeat_after(core, earlier, distance)
 
+  // A later phase is a copy of the earlier one, with no coil reversed.
   balance.copies_repeat_alike(core, later, earlier, shift, false, distance)
 }

@@ -226,8 +226,9 @@ coil is left empty. Fewer is a mistake in the command line, even for a core that
   evenly around the core. Each way to cut a phase into such runs of consecutive coils is offered
   once, fewest paths first. One that would be safe but for the turns is ruled out instead, just when
   its number of paths doesn't divide them.
-- Taking the rounded figures as given, the second layout is used just when it has the same factor
-  and lower harmonics, and the table's spans and the choice among them follow "Choosing the span".
+- Taking the rounded figures as given, the second layout never has the same factor and lower
+  harmonics than the winding that you get, and the usual one is only given up for such a gain.
+- Again by those figures, the table's spans and the choice among them follow "Choosing the span".
   Each row, and the report under the table, is for the winding that you'd get by typing that span.
 
 **These are only tested,** on many inputs but not all.
